@@ -1,0 +1,88 @@
+// Compass bearings. Order is decided with integer cross products, and never from angles in floating
+// point, which are only for showing and drawing.
+import ./space { Offset, cross }
+
+pub type Degrees = Int where 0 <= it < 360
+pub type Width = Int where 10 <= it <= 360 and it % 10 == 0
+
+// The part of the horizon that's in view, in degrees.
+pub data Arc { facing: Degrees = 0, width: Width = 120 }
+
+// Whether the bearing is at least 0° and less than 180°.
+fn is_easterly(a: Offset) -> Bool { a.east > 0 or (a.east == 0 and a.north > 0) }
+
+// Whether `a` has a smaller bearing than `b`, counting from 0° at north.
+fn has_smaller_bearing(a: Offset, b: Offset) -> Bool {
+  if is_easterly(a) == is_easterly(b) { cross(a, b) > 0 } else { is_easterly(a) }
+}
+
+// Whether someone who faces `edge` and turns to the right faces `a` before `b`.
+pub fn comes_before(edge: Offset, a: Offset, b: Offset) -> Bool {
+  a_is_past_north = has_smaller_bearing(a, edge)
+  b_is_past_north = has_smaller_bearing(b, edge)
+  if a_is_past_north == b_is_past_north { has_smaller_bearing(a, b) } else { b_is_past_north }
+}
+
+// Returns a far point at this bearing. It's exact for the eight main points of the compass.
+pub fn toward(degrees: Int) -> Offset {
+  claim result.has_bearing()
+
+  angle = F64(degrees.floor_mod(90)).to_radians()
+  along = (angle.cos() * F64(space.map_reach)).round().to_int_clamped(1, space.map_reach)
+  across = (angle.sin() * F64(space.map_reach)).round().to_int_clamped(0, space.map_reach)
+  match degrees.floor_mod(360) / 90 {
+    0 => Offset { east: across, north: along }
+    1 => Offset { east: along, north: -across }
+    2 => Offset { east: -across, north: -along }
+    else => Offset { east: -along, north: across }
+  }
+}
+
+// The bearing of the left edge. It's negative if the view begins west of north.
+pub fn Arc.left(self) -> Int { @facing - @width / 2 }
+
+pub fn Arc.left_edge(self) -> Offset { toward(@left()) }
+
+// Both edges are part of the view.
+pub fn Arc.contains(self, a: Offset) -> Bool {
+  @width == 360 or not comes_before(@left_edge(), toward(@left() + @width), a)
+}
+
+// How far across the view `a` is drawn, from 0 at the left edge to 1 at the right.
+pub fn Arc.fraction(self, a: Offset) -> F64 { angle_between(@left_edge(), a) / F64(@width) }
+
+pub fn bearing(a: Offset) -> F64 { angle_between(toward(0), a) }
+
+// The turn to the right from one direction to another, from 0° to 360°.
+fn angle_between(from: Offset, to: Offset) -> F64 {
+  degrees = F64(cross(from, to)).atan2(F64(space.dot(from, to))).to_degrees()
+  if degrees < 0.0 { degrees + 360.0 } else { degrees }
+}
+
+// **North is nowhere special.** In the half turn that follows any edge, `a` comes before `b` just
+// when `b` is to its right.
+pub proof fn order_is_left_to_right(edge: Offset, a: Offset, b: Offset) {
+  require cross(edge, a) > 0, cross(edge, b) > 0
+  claim comes_before(edge, a, b) == (cross(a, b) > 0)
+
+  bearings_are_ordered(edge, a, b)
+  bearings_are_ordered(edge, b, a)
+  bearings_are_ordered(a, edge, b)
+  bearings_are_ordered(b, edge, a)
+}
+
+proof fn bearings_are_ordered(a: Offset, b: Offset, c: Offset) {
+  require a.has_bearing(), b.has_bearing(), c.has_bearing()
+  claim if has_smaller_bearing(a, c) { has_smaller_bearing(a, b) or has_smaller_bearing(b, c) }
+
+  prove b.east * cross(a, c) == a.east * cross(b, c) + c.east * cross(a, b)
+}
+
+// This is what sorting needs of an order.
+pub proof fn order_is_consistent(edge: Offset, a: Offset, b: Offset, c: Offset) {
+  require a.has_bearing(), b.has_bearing(), c.has_bearing()
+  claim not (comes_before(edge, a, b) and comes_before(edge, b, a))
+  claim if comes_before(edge, a, c) { comes_before(edge, a, b) or comes_before(edge, b, c) }
+
+  bearings_are_ordered(a, b, c)
+}

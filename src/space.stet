@@ -1,0 +1,58 @@
+// Places on the map, and where they are from someone's eye. Every length is a whole number of
+// centimeters, so that what hides what, and what is left of what, can be decided without rounding.
+
+pub const meter = 100
+pub const kilometer = 1000 * meter
+
+// No mountain has been seen from farther than about 500 km.
+pub const map_reach = 500 * kilometer
+pub const lowest = -500 * meter
+pub const highest = 9000 * meter
+
+const eye_height = 160
+
+// Air bends light downward, which surveyors allow for by taking the Earth to be 7/6 of its size.
+const apparent_earth_diameter = 12_742 * kilometer * 7 / 6
+
+pub type Coordinate = Int where -map_reach <= it <= map_reach
+pub type Height = Int where lowest <= it <= highest
+
+// `east` and `north` are measured from the map's origin, and `height` from sea level.
+pub data Spot { east: Coordinate, north: Coordinate, height: Height }
+
+// This is wide enough for the far side of a mountain in the opposite corner of the map.
+pub type Span = Int where -4 * map_reach <= it <= 4 * map_reach
+
+// A position relative to the eye. `up` is measured from the level plane through the eye.
+pub data Offset { east: Span, north: Span, up: Span = 0 }
+
+// Returns where `spot` is for a guest who stands on the ground at `stand`.
+pub fn seen_from(stand: Spot, spot: Spot) -> Offset {
+  claim result.east == spot.east - stand.east and result.north == spot.north - stand.north
+
+  level = Offset { east: spot.east - stand.east, north: spot.north - stand.north }
+  curve_of_earth = dot(level, level) / apparent_earth_diameter
+  Offset { ..level, up: spot.height - stand.height - eye_height - curve_of_earth }
+}
+
+// This is positive if `b` is to the right of `a`, and 0 if they're in line with the eye.
+pub fn cross(a: Offset, b: Offset) -> Int { a.north * b.east - a.east * b.north }
+
+// The dot product on the map, which leaves out heights.
+pub fn dot(a: Offset, b: Offset) -> Int { a.east * b.east + a.north * b.north }
+
+// A point that's straight above or below the eye has no bearing.
+pub fn Offset.has_bearing(self) -> Bool { @east != 0 or @north != 0 }
+
+pub fn Offset.distance(self) -> F64 { F64(dot(self, self)).sqrt() }
+
+test "the eye is 1.6 m up, and the Earth curves away by 673 m in 100 km" {
+  stand = Spot { east: 5, north: 7, height: 2000 * meter }
+  expect seen_from(stand, stand) == Offset { east: 0, north: 0, up: -160 }
+  far = Spot { east: 5 - 60 * kilometer, north: 7 + 80 * kilometer, height: 2000 * meter + 160 }
+  expect seen_from(stand, far).up == -67_269
+}
+
+test "any spot can be seen from any other" (stand: Spot, spot: Spot) {
+  expect seen_from(stand, spot).up < spot.height - stand.height
+}
