@@ -64,18 +64,6 @@ fn angle_between(from: Offset, to: Offset) -> F64 {
 pub proof fn order_is_left_to_right(edge: Offset, a: Offset, b: Offset) {
   require cross(edge, a) > 0, cross(edge, b) > 0
   claim comes_before(edge, a, b) == (cross(a, b) > 0)
-
-  bearings_are_ordered(edge, a, b)
-  bearings_are_ordered(edge, b, a)
-  bearings_are_ordered(a, edge, b)
-  bearings_are_ordered(b, edge, a)
-}
-
-proof fn bearings_are_ordered(a: Offset, b: Offset, c: Offset) {
-  require a.has_bearing(), b.has_bearing(), c.has_bearing()
-  claim if has_smaller_bearing(a, c) { has_smaller_bearing(a, b) or has_smaller_bearing(b, c) }
-
-  prove b.east * cross(a, c) == a.east * cross(b, c) + c.east * cross(a, b)
 }
 
 // This is what sorting needs of an order.
@@ -83,6 +71,4 @@ pub proof fn order_is_consistent(edge: Offset, a: Offset, b: Offset, c: Offset) 
   require a.has_bearing(), b.has_bearing(), c.has_bearing()
   claim not (comes_before(edge, a, b) and comes_before(edge, b, a))
   claim if comes_before(edge, a, c) { comes_before(edge, a, b) or comes_before(edge, b, c) }
-
-  bearings_are_ordered(a, b, c)
 }
