@@ -46,6 +46,8 @@ pub fn Offset.has_bearing(self) -> Bool { @east != 0 or @north != 0 }
 
 pub fn Offset.distance(self) -> F64 { F64(dot(self, self)).sqrt() }
 
+pub fn rounded(length: F64) -> Int { length.round().to_int() else panic("a length is finite") }
+
 test "the eye is 1.6 m up, and the Earth curves away by 673 m in 100 km" {
   stand = Spot { east: 5, north: 7, height: 2000 * meter }
   expect seen_from(stand, stand) == Offset { east: 0, north: 0, up: -160 }

@@ -211,9 +211,9 @@ proof fn line_is_highest_at_an_end(
   slope = b_excess - a_excess
   at_eye = b * a_excess - a * b_excess
   at_summit = at_eye + summit * slope
-  if a == b {} else if slope > 0 {
+  if a < b and slope > 0 {
     is_positive(at_summit, whole, rise, b - a, whole - reach, summit * slope)
-  } else if slope < 0 {
+  } else if a < b and slope < 0 {
     is_positive(at_eye, whole, rise, b - a, reach, summit * -slope)
   }
 }

@@ -1,0 +1,75 @@
+import ./compass { Arc }
+import ./helpers { add_line, add_peak, at, survey_of }
+
+fn from_terrace(map: Survey) -> Panorama { Panorama.new(map, map.viewpoints[0]) }
+fn Panorama.names(self) -> Text { @labels.map(label => label.peak.names.visitor).join(", ") }
+
+fn Panorama.obstruction(self, peak: Size) -> Obstruction {
+  some(:hidden(found)) = @sighting_of(peak)?.status else panic("it isn't hidden")
+  found
+}
+
+test "labels run from left to right across north, and stop at the edges" {
+  map = survey_of([
+    add_peak("C", at(1000, 9000, 5000)),
+    add_peak("South", at(0, -9000, 5000)),
+    add_peak("A", at(-1000, 9000, 5000)),
+    add_peak("B", at(0, 9000, 5000)),
+  ])
+
+  expect from_terrace(map).names() == "Mount A, Mount B, Mount C"
+  all_round = Viewpoint { ..map.viewpoints[0], arc: Arc { facing: 180, width: 360 } }
+  expect Panorama.new(map, all_round).names() == "Mount B, Mount C, Mount South, Mount A"
+}
+
+test "a ridge hides a summit from the terrace, but not from the hill" {
+  map = survey_of([
+    add_peak("Far", at(0, 20_000, 7000)),
+    add_line(:ridge, "Near", [at(-500, 1000, 2300), at(500, 1000, 2300)]),
+  ])
+
+  view = from_terrace(map)
+  expect view.names() == "" and view.obstruction(0).fraction() == 0.05
+  expect view.obstruction(0).rise(view.sightings[0].offset).round() == 4975.0
+  expect Panorama.new(map, Viewpoint { name: "Hill", spot: at(0, -300, 2100) }).names()
+    == "Mount Far"
+}
+
+test "the nearest obstruction is the one that's blamed" {
+  map = survey_of([
+    add_peak("Far", at(0, 20_000, 7000)),
+    add_line(:ridge, "Near", [at(-500, 1000, 2300), at(500, 1000, 2300)]),
+    add_line(:roof, "Kitchen", [at(-5, 10, 2005), at(5, 10, 2005)]),
+    add_line(:ridge, "Middle", [at(-500, 2000, 2900), at(500, 2000, 2900)]),
+  ])
+
+  expect from_terrace(map).obstruction(0).cause == :line(1)
+}
+
+test "on one bearing, the nearer peak comes first, and hides a lower one" {
+  view = from_terrace(survey_of([
+    add_peak("High", at(0, 20_000, 8000)),
+    add_peak("Low", at(100, 15_000, 4000)),
+    add_peak("Near", at(0, 10_000, 4000)),
+  ]))
+
+  expect view.names() == "Mount Near, Mount High" and view.obstruction(1).cause == :peak(2)
+}
+
+test "the curve of the Earth sinks a far summit behind a ridge" {
+  // On a flat Earth, the line of sight would pass 5 m over this.
+  ridge = add_line(:ridge, "Low", [at(-500, 1000, 2026), at(500, 1000, 2026)])
+  expect from_terrace(survey_of([add_peak("Far", at(0, 200_000, 8000)), ridge])).names() == ""
+}
+
+test "a peak that's underfoot isn't labeled, and hides nothing" {
+  map = survey_of([add_peak("Here", at(0, 0, 2000)), add_peak("There", at(0, 900, 1500))])
+  expect from_terrace(map).names() == "Mount There"
+}
+
+test "peaks and ridges can be anywhere on the map" (viewpoint: Viewpoint, spots: List<Spot>) {
+  var map = survey_of(Set.of(spots).map(spot => add_peak("Any", spot)))
+  if spots.size >= 2 { map.apply(add_line(:ridge, "All", spots)) }
+  expect Panorama.new(map, viewpoint).sightings.size
+    == map.peaks.count(peak => seen_from(viewpoint.spot, peak.spot).has_bearing())
+}
