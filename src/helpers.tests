@@ -17,7 +17,7 @@ pub fn add_line(kind: Kind, name: Str, points: [Spot]) -> Change {
 
 // The terrace is at the origin, 2,000 m up.
 pub fn survey_of(changes: [Change], arc: Arc = Arc {}) -> Survey {
-  var map = Survey.new("Test Lodge", Viewpoint { name: "Terrace", spot: at(0, 0, 2000), arc })
+  var map = Survey.new("Test Lodge", [Viewpoint { name: "Terrace", spot: at(0, 0, 2000), arc }])
   for change in changes { map.apply(change) }
   map
 }

@@ -22,7 +22,7 @@ pub data Line { kind: Kind, name: Name, points: Points }
 
 // `spot` is the ground that a guest stands on.
 pub data Viewpoint { name: Name, spot: Spot, arc: Arc = Arc {} }
-type Viewpoints = List<Viewpoint> where it.size >= 1, "needs at least one viewpoint"
+pub type Viewpoints = List<Viewpoint> where it.size >= 1, "needs at least one viewpoint"
 
 pub type Survey {
   pub readonly title: Name,
@@ -31,8 +31,13 @@ pub type Survey {
   pub readonly lines: List<Line> = [],
 }
 
-pub fn Survey.new(take title: Name, take first: Viewpoint) -> Survey {
-  Survey { title, viewpoints: [first] }
+pub fn Survey.new(
+  take title: Name,
+  take viewpoints: Viewpoints,
+  take peaks: List<Peak> = [],
+  take lines: List<Line> = [],
+) -> Survey {
+  Survey { title, viewpoints, peaks, lines }
 }
 
 // A Size is a position in one of the survey's lists. A corner is a line's point that isn't a peak.

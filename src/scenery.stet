@@ -1,0 +1,122 @@
+// The picture of a panorama, as upright strips of color. The screen and the signboard both paint
+// it. It's in floating point, and has no say in which summits are labeled.
+import ./panorama { Cause, Panorama }
+import ./space { Offset, kilometer, meter }
+import ./survey { Survey }
+
+const snow_line = 5300 * meter
+
+pub type Rgb = (u8, u8, u8)
+
+pub table Surface | sunny: Rgb      | shaded: Rgb {
+  roof            | (176, 124, 74)  | (140, 94, 56)
+  forest          | (52, 104, 62)   | (42, 90, 56)
+  hill            | (92, 138, 116)  | (80, 124, 108)
+  rock            | (136, 148, 170) | (120, 132, 158)
+  snow            | (252, 252, 255) | (204, 216, 238)
+}
+
+// `top` is in degrees above level. A band reaches down to the top of the one before it.
+pub data Band { cause: Cause, surface: Surface, is_sunny: Bool, top: F64, is_crest: Bool = true }
+
+pub fn Band.color(self) -> Rgb {
+  if @is_sunny { @surface.sunny } else { @surface.shaded }
+}
+
+// Where a strip's bearing crosses a crest.
+data Hit { cause: Cause, distance: F64, up: F64, falls_to_right: Bool }
+
+// Returns what shows at `fraction` of the way across the view, from the bottom up.
+pub fn strip(map: Survey, view: Panorama, fraction: F64) -> List<Band> {
+  arc = view.viewpoint.arc
+  snow_up = F64(snow_line - view.viewpoint.spot.height)
+  bearing = F64(arc.left()) + fraction * F64(arc.width)
+  var bands = List<Band>(), covered = -90.0
+  for hit in hits(view, bearing).sorted_by(hit => hit.distance) {
+    top = hit.up.atan2(hit.distance).to_degrees()
+    if top <= covered { continue }
+
+    band = Band { cause: hit.cause, surface: surface(map, hit), is_sunny: hit.falls_to_right, top }
+    snow_from = (snow_up + raggedness(bearing)).atan2(hit.distance).to_degrees()
+    if band.surface is :roof or top <= snow_from {
+      bands.push(band)
+    } else {
+      if snow_from > covered { bands.push(Band { ..band, top: snow_from, is_crest: false }) }
+      bands.push(Band { ..band, surface: :snow })
+    }
+
+    covered = top
+  }
+
+  bands
+}
+
+fn hits(view: Panorama, bearing: F64) -> List<Hit> {
+  (east, north) = (bearing.to_radians().sin(), bearing.to_radians().cos())
+  var found = List<Hit>()
+  for obstacle in view.obstacles {
+    for i in 1..obstacle.crest.size {
+      (a, b) = (obstacle.crest[i - 1], obstacle.crest[i])
+      a_side = north * F64(a.east) - east * F64(a.north)
+      b_side = north * F64(b.east) - east * F64(b.north)
+      if a_side * b_side > 0.0 or a_side == b_side { continue }
+
+      along = a_side / (a_side - b_side)
+      distance = east * mix(a.east, b.east, along) + north * mix(a.north, b.north, along)
+      up = mix(a.up, b.up, along)
+      falls_to_right = (a_side < b_side) == (a.up > b.up)
+      if distance >= 0.0 {
+        found.push(Hit { cause: obstacle.cause, distance, up, falls_to_right })
+      }
+    }
+  }
+
+  found
+}
+
+fn mix(from: Int, to: Int, along: F64) -> F64 { F64(from) + along * (F64(to) - F64(from)) }
+
+// Farther land is hazier.
+fn surface(map: Survey, hit: Hit) -> Surface {
+  if hit.cause is :line(i) and map.lines[i].kind is :roof { return :roof }
+  if hit.distance < F64(4 * kilometer) { return :forest }
+  if hit.distance < F64(14 * kilometer) { :hill } else { :rock }
+}
+
+// This keeps the snow line from looking ruled.
+fn raggedness(bearing: F64) -> F64 {
+  ((bearing * 1.7).sin() + (bearing * 4.3).sin() * 0.6 + (bearing * 9.1).sin() * 0.3)
+    * F64(90 * meter)
+}
+
+// In degrees above level.
+pub fn elevation(a: Offset) -> F64 { F64(a.up).atan2(a.distance()).to_degrees() }
+
+// The lowest and highest elevations that a picture needs, to hold the horizon and every summit
+// that's in the view. Hidden ones count, so that the scale doesn't jump as one comes into sight.
+pub fn extent(view: Panorama) -> (F64, F64) {
+  var low = 0.0, high = 5.0
+  for sighting in view.sightings {
+    if sighting.status is :out_of_view { continue }
+    low = min(low, elevation(sighting.offset))
+    high = max(high, elevation(sighting.offset))
+  }
+
+  (low.floor() - 1.0, high.ceil())
+}
+
+// Returns the column of each label's summit. Rounding may put two in one column, but can't swap
+// them.
+pub fn label_columns(view: Panorama, columns: Size) -> List<Int> {
+  require columns > 0
+  claim result.size == view.labels.size
+  claim every i in 1..result.size { result[i - 1] <= result[i] }
+
+  view.labels.map(label => column_of(view, label.offset, columns)).sorted()
+}
+
+pub fn column_of(view: Panorama, a: Offset, columns: Size) -> Int {
+  require columns > 0
+
+  (view.viewpoint.arc.fraction(a) * F64(columns)).floor().to_int_clamped(0, columns - 1)
+}
