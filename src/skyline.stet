@@ -1,0 +1,184 @@
+// Paints a panorama on the terminal, with a compass scale along the bottom.
+import extra/tui { Color, Frame, Style }
+import ./compass { Arc }
+import ./measures
+import ./paint
+import ./panorama { Panorama, Sighting }
+import ./scenery { Band }
+import ./survey { Survey }
+
+const sky = Color.rgb(36, 78, 136)
+const visitor_style = Style { color: :rgb(255, 255, 255), background: sky, bold: true }
+const local_style = Style { color: :rgb(255, 232, 170), background: sky }
+
+const selected_style = Style {
+  color: paint.selection_color,
+  background: :rgb(0, 0, 0),
+  reverse: true,
+}
+
+const eighths = [" ", "▁", "▂", "▃", "▄", "▅", "▆", "▇", "█"]
+
+// Turns an elevation into a height in rows above the compass scale.
+data Scale { rows: Int, low: F64, rows_per_degree: F64 }
+
+// The top third or so is kept for labels.
+fn Scale.new(view: Panorama, rows: Int) -> Scale {
+  (low, high) = scenery.extent(view)
+  Scale { rows, low, rows_per_degree: F64(rows - rows.ceil_div(3)) / (high - low) }
+}
+
+fn Scale.height(self, elevation: F64) -> F64 { (elevation - @low) * @rows_per_degree }
+
+fn Scale.row(self, elevation: F64) -> Int {
+  @rows - 1 - @height(elevation).floor().to_int_clamped(0, @rows - 1)
+}
+
+// `selected` is a position in the survey's peaks.
+pub fn draw(edit frame: Frame, map: Survey, view: Panorama, selected: Size?) {
+  if frame.columns == 0 or frame.rows < 3 { return }
+
+  scale = Scale.new(view, frame.rows - 1)
+  for column in 0..frame.columns {
+    bands = scenery.strip(map, view, (F64(column) + 0.5) / F64(frame.columns))
+    draw_strip(edit frame, column, bands.map(band => Layer {
+      top: scale.height(band.top),
+      color: color_of(band),
+    }))
+  }
+
+  draw_labels(edit frame, view, scale, selected)
+  draw_compass(edit frame, view.viewpoint.arc)
+}
+
+fn color_of(band: Band) -> Color {
+  (red, green, blue) = band.color()
+  :rgb(red, green, blue)
+}
+
+data Layer { top: F64, color: Color }
+
+// A cell has two colors, so it shows the layer at its bottom and the one at its top.
+fn draw_strip(edit frame: Frame, column: Int, layers: [Layer]) {
+  for level in 0..frame.rows - 1 {
+    row = frame.rows - 2 - level
+    lower = layers.first_where(layer => layer.top > F64(level)) else {
+      frame.put(column, row, " ", Style { background: sky })
+      continue
+    }
+
+    // Against the sky, it's the outline that matters.
+    upper = layers.first_where(layer => layer.top >= F64(level + 1))
+    shown = if upper is none { layers[layers.size - 1] } else { lower }
+    filled = ((shown.top - F64(level)) * 8.0).ceil().to_int_clamped(1, 8)
+    frame.put(column, row, eighths[filled], Style {
+      color: shown.color,
+      background: upper?.color else sky,
+    })
+  }
+}
+
+fn draw_compass(edit frame: Frame, arc: Arc) {
+  step = [1, 5, 15, 45].first_where(degrees => degrees * frame.columns >= 7 * arc.width) else 90
+  for degrees in arc.left()..=arc.left() + arc.width {
+    if degrees % step != 0 { continue }
+    mark = measures.compass_mark(degrees)
+    start = (degrees - arc.left()) * frame.columns / arc.width - (mark.char_count() - 1) / 2
+    if start < 0 or start + mark.char_count() > frame.columns { continue }
+    frame.put(start, frame.rows - 1, mark, Style {
+      bold: degrees % 45 == 0,
+      dim: degrees % 45 != 0,
+    })
+  }
+}
+
+// The cell just above a summit. `number` counts the labels from the left.
+data Pin { label: Sighting, number: Int, column: Int, row: Int, is_selected: Bool }
+data Area { left: Int, top: Int, width: Int, height: Int }
+
+// Areas that are side by side need a blank column between them.
+fn Area.touches(self, other: Area) -> Bool {
+  @left <= other.left + other.width
+    and other.left <= @left + @width
+    and @top < other.top + other.height
+    and other.top < @top + @height
+}
+
+fn Pin.area(self) -> Area {
+  Area { left: @column, top: @row, width: "{@number}".size, height: 1 }
+}
+
+// Every visible summit gets a pin, which is its number in the list if that fits. Then as many as
+// have room get both of their names, the selected one first.
+fn draw_labels(edit frame: Frame, view: Panorama, scale: Scale, selected: Size?) {
+  columns = scenery.label_columns(view, frame.columns)
+  pins = List
+    .filled_by(view.labels.size, i => Pin {
+      label: view.labels[i],
+      number: i + 1,
+      column: columns[i],
+      row: scale.row(scenery.elevation(view.labels[i].offset)) - 1,
+      is_selected: selected == view.labels[i].index,
+    })
+    .sorted_by(pin => (not pin.is_selected, pin.row))
+
+  var taken = pins.map(pin => pin.area())
+  for pin in reverse pins {
+    area = pin.area()
+    fits =
+      area.left + area.width <= frame.columns and taken.count(other => other.touches(area)) == 1
+    mark: Text = if fits { "{pin.number}" } else { "▾" }
+    frame.put(pin.column, pin.row, mark, if pin.is_selected { selected_style } else { local_style })
+  }
+
+  for i, pin in pins {
+    area = find_room(pin, taken, pins[i + 1..], frame.columns) else continue
+    taken.extend([area, leader(pin, area)])
+    draw_names(edit frame, pin, area)
+  }
+}
+
+// The line from a summit's names down to its pin.
+fn leader(pin: Pin, names: Area) -> Area {
+  top = names.top + names.height
+  Area { left: pin.column, top, width: 1, height: pin.row - top }
+}
+
+fn find_room(pin: Pin, taken: [Area], waiting: [Pin], columns: Int) -> Area? {
+  names = pin.label.peak.names
+  width = min(max(tui.display_width(names.local), tui.display_width(names.visitor)), columns)
+  var places = List<Area>()
+  for top in reverse 0..pin.row - 1 {
+    for left in [pin.column - width / 2, pin.column, pin.column - width + 1] {
+      area = Area { left: left.clamp(0, columns - width), top, width, height: 2 }
+      line = leader(pin, area)
+      if not taken.any(other => other.touches(area) or other.touches(line)) { places.push(area) }
+    }
+  }
+
+  // Names that hang over a summit that's still waiting go high, to leave it room underneath.
+  places.min_by(area => {
+    covered = waiting.count(other => area.left - 1 <= other.column <= area.left + width)
+    (covered, if covered > 0 { area.top } else { -area.top })
+  })
+}
+
+fn draw_names(edit frame: Frame, pin: Pin, area: Area) {
+  names = pin.label.peak.names
+  for i, (name, style) in [(names.local, local_style), (names.visitor, visitor_style)] {
+    text = tui.truncate(name, area.width)
+
+    // The shorter name slides along to stay over the leader.
+    width = tui.display_width(text)
+    left = (pin.column - width / 2).clamp(area.left, area.left + area.width - width)
+    paint.put_name(
+      edit frame,
+      left,
+      area.top + i,
+      text,
+      if pin.is_selected { selected_style } else { style },
+    )
+  }
+
+  for row in area.top + area.height..pin.row { frame.put(pin.column, row, "│", local_style) }
+}
