@@ -11,6 +11,9 @@ fn is_name(text: Str) -> Bool {
 
 // The two names are one value, so that no code can carry one of them off without the other.
 pub data Names { local: Name, visitor: Name }
+
+pub fn Names.both(self) -> Text { "{@visitor} / {@local}" }
+
 pub data Peak { names: Names, spot: Spot }
 
 pub type Kind = ridge | roof

@@ -1,0 +1,32 @@
+// Types into the real view, with no terminal.
+import extra/term_ui as ui
+import ./app { App }
+import ./sample
+import ./survey { Survey }
+import ./view
+
+pub const up = "\x1b[A"
+pub const back_tab = "\x1b[Z"
+pub const escape = "\x1b"
+pub const clear_field = "\x15"
+
+pub data Driver { app: App, session: ui.Session, screen: Text = "" }
+
+pub fn Driver.new(map: Survey, size: (Int, Int) = (100, 30)) -> Driver {
+  var driver = Driver { app: App.new(map), session: ui.Session.new(size) }
+  driver.press("")
+  driver
+}
+
+pub fn Driver.press(edit self, keys: Str) {
+  @session.send_keys(keys, uses_alt: false)
+  @screen =
+    @session.render((edit provider) => with ui.View = edit provider { view.show(edit @app) }).text()
+}
+
+// Starts from the sample map.
+pub fn after(keys: Str) -> Driver {
+  var driver = Driver.new(sample.ghorepani())
+  driver.press(keys)
+  driver
+}

@@ -1,0 +1,61 @@
+// The list of summits, in order of bearing from the left edge of the view.
+import extra/tui { Frame, Style }
+import ./measures
+import ./paint
+import ./panorama { Cause, Panorama, Sighting }
+import ./survey { Survey }
+
+const names_column = 11
+
+pub fn cause_name(map: Survey, cause: Cause) -> Text {
+  match cause {
+    :line(i) => map.lines[i].name
+    :peak(i) => map.peaks[i].names.both()
+  }
+}
+
+// `selected` is a position in the survey's peaks, and is kept in sight.
+pub fn draw(edit frame: Frame, map: Survey, view: Panorama, selected: Size?) {
+  if map.peaks.is_empty() {
+    frame.put(1, 0, "No peaks yet. Press p.", Style { dim: true })
+  }
+
+  position = view.sightings.find_where(sighting => selected == sighting.index) else 0
+  first = (position - frame.rows / 2).clamp(0, max(view.sightings.size - frame.rows, 0))
+  var number = view.sightings[..first].count(sighting => sighting.status is :visible)
+  for row, sighting in view.sightings[first..].first_items(frame.rows) {
+    if sighting.status is :visible { number += 1 }
+    draw_row(edit frame, row, sighting, number, selected == sighting.index)
+  }
+}
+
+fn draw_row(edit frame: Frame, row: Int, sighting: Sighting, number: Int, is_selected: Bool) {
+  (mark, note, look): (Text, Text, Style) = match sighting.status {
+    :visible => ("{number}", "{measures.meters(sighting.peak.spot.height)} m", Style {})
+    :hidden(_) => ("×", "hidden", Style { color: :red })
+    :out_of_view => ("·", "off view", Style { dim: true })
+  }
+
+  style = Style { ..look, reverse: is_selected }
+  start = "{mark.pad_start(3)} {measures.bearing(sighting.offset).pad_start(6)}"
+  frame.put(0, row, start.pad_end(frame.columns), style)
+  room = frame.columns - names_column - note.size - 1
+  if room < 5 { return }
+
+  frame.put(frame.columns - note.size, row, note, style)
+  paint.put_name(edit frame, names_column, row, fitted(sighting.peak.names, room), style)
+}
+
+// A long name is shortened, so that it can't push out the other one.
+pub fn fitted(names: survey.Names, columns: Int) -> Text {
+  require columns >= 5
+
+  room = columns - 3
+  local = tui.truncate(names.local, max(room / 2, room - tui.display_width(names.visitor)))
+  "{tui.truncate(names.visitor, room - tui.display_width(local))} / {local}"
+}
+
+expect fitted(survey.Names { local: "Sagarmatha", visitor: "Everest" }, 20)
+  == "Everest / Sagarmatha"
+
+expect fitted(survey.Names { local: "Sagarmatha", visitor: "Everest" }, 13) == "Ever… / Saga…"
