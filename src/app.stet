@@ -1,27 +1,49 @@
 // The state of the editor, and what the user can do to it. It knows nothing of keys or files.
+import ./chart { Chart, Place, place_of }
 import ./compass { Arc }
 import ./panorama { Panorama }
+import ./space { Spot }
 import ./survey { Change, Survey, Viewpoint }
 
 // Something on the map, by its position in the survey's lists.
 pub type Item = viewpoint(Size) | peak(Size) | corner(line: Size, point: Size) | line(Size)
 
+pub type Layout = both | skyline | map
+
 pub data App {
   map: Survey,
   // The viewpoint that the skyline is seen from.
   standing: Size = 0,
+  chart: Chart,
   selected: Item? = none,
+  layout: Layout = :both,
   // This is shown until the next key.
   notice: Text = "",
 }
 
-pub fn App.new(take map: Survey) -> App { App { map } }
+pub fn App.new(take map: Survey) -> App {
+  App { chart: Chart.new(place_of(map.viewpoints[0].spot)), map }
+}
 
 pub fn App.viewpoint(self) -> Viewpoint { @map.viewpoints[@standing] }
 pub fn App.panorama(self) -> Panorama { Panorama.new(@map, @viewpoint()) }
 
 pub fn App.selected_peak(self) -> Size? {
   if @selected is some(:peak(index)) { index } else { none }
+}
+
+pub fn App.selected_line(self) -> Size? {
+  if @selected is some(:line(index) | :corner(index, _)) { index } else { none }
+}
+
+// A whole line isn't at any one spot.
+pub fn App.spot_of(self, item: Item) -> Spot? {
+  match item {
+    :viewpoint(index) => @map.viewpoints[index].spot
+    :peak(index) => @map.peaks[index].spot
+    :corner(line, point) => @map.lines[line].points[point]
+    :line(_) => none
+  }
 }
 
 // Returns false if the change is refused, and says why.
@@ -35,6 +57,8 @@ pub fn App.change(edit self, change: Change) -> Bool {
 }
 
 pub fn App.next_viewpoint(edit self) { @standing = (@standing + 1) % @map.viewpoints.size }
+
+pub fn App.next_layout(edit self) { @layout = Layout.all[(Int(@layout) + 1) % Layout.all.size] }
 
 pub fn App.turn(edit self, degrees: Int) {
   arc = @viewpoint().arc
@@ -62,5 +86,65 @@ pub fn App.step_through_peaks(edit self, step: Int) {
 
   current = sightings.find_where(sighting => @selected_peak() == sighting.index)
   next = if current is some(position) { position + step } else { min(step, 0) }
-  @selected = :peak(sightings[next.floor_mod(sightings.size)].index)
+  @select(:peak(sightings[next.floor_mod(sightings.size)].index))
+}
+
+pub fn App.select(edit self, item: Item) {
+  @selected = item
+  if @spot_of(item) is some(spot) { @chart.go_to(place_of(spot)) }
+}
+
+pub fn App.move_cursor(edit self, right: Int, up: Int) {
+  @chart.step(right, up)
+  @selected = @items_at_cursor().first()
+}
+
+// One cell can hold many things, when the map is zoomed out.
+pub fn App.select_next_at_cursor(edit self) {
+  items = @items_at_cursor()
+  if items.is_empty() { return @say("There's nothing under the cursor.") }
+
+  current = items.find_where(item => @selected == item) else items.size - 1
+  @select(items[(current + 1) % items.size])
+}
+
+fn App.items_at_cursor(self) -> List<Item> {
+  var items = List<Item>()
+  for index, peak in @map.peaks {
+    if @chart.is_at_cursor(peak.spot) { items.push(:peak(index)) }
+  }
+
+  for index, viewpoint in @map.viewpoints {
+    if @chart.is_at_cursor(viewpoint.spot) { items.push(:viewpoint(index)) }
+  }
+
+  var lines = List<Item>()
+  for index, line in @map.lines {
+    for i, point in line.points {
+      if @chart.is_at_cursor(point) and not @map.has_peak_at(point) {
+        items.push(:corner(index, i))
+      }
+
+      if i > 0 and @chart.passes_cursor(line.points[i - 1], point) {
+        lines.push_unique(:line(index))
+      }
+    }
+  }
+
+  items + lines
+}
+
+pub fn App.show_whole_map(edit self) {
+  spots = @map.peaks.map(peak => peak.spot)
+    + @map.viewpoints.map(viewpoint => viewpoint.spot)
+    + @map.lines.flat_map(line => line.points)
+  @chart.fit(spots.map(place_of))
+}
+
+pub fn App.resize_map(edit self, columns: Size, rows: Size) {
+  if columns == 0 or rows == 0 or (columns, rows) == (@chart.columns, @chart.rows) { return }
+
+  is_first = @chart.columns == 0
+  @chart.resize(columns, rows)
+  if is_first and not @map.peaks.is_empty() { @show_whole_map() }
 }

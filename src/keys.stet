@@ -9,7 +9,20 @@ pub fn press(edit app: App, key: Key, has_shift: Bool) -> Bool {
 }
 
 fn look_around(edit app: App, key: Key, has_shift: Bool) -> Bool {
+  stride = if has_shift { 5 } else { 1 }
   match key {
+    :left | :char('h') => app.move_cursor(-stride, 0)
+    :right | :char('l') => app.move_cursor(stride, 0)
+    :up | :char('k') => app.move_cursor(0, stride)
+    :down | :char('j') => app.move_cursor(0, -stride)
+    :char(letter) if letter is 'H' | 'J' | 'K' | 'L' =>
+      return look_around(edit app, :char(letter.lower_ascii()), true)
+    :char('+' | '=') => app.chart.zoom_out(-1)
+    :char('-') => app.chart.zoom_out(1)
+    :char('f') => app.show_whole_map()
+    :char('c') => app.select(:viewpoint(app.standing))
+    :char(' ') => app.select_next_at_cursor()
+    :char('z') => app.next_layout()
     :tab => app.step_through_peaks(if has_shift { -1 } else { 1 })
     :char('v') => app.next_viewpoint()
     :char(',') => app.turn(-5)

@@ -6,7 +6,10 @@ import ./keys
 import ./legend
 import ./measures
 import ./panorama { Panorama }
+import ./plan
 import ./skyline
+import ./status
+import ./survey { Survey }
 
 pub fn show(edit app: App) {
   ui.on_event(
@@ -19,16 +22,45 @@ pub fn show(edit app: App) {
   map = app.map
   view = Panorama.new(map, map.viewpoints[app.standing])
   heading(view)
-  ui.canvas(
-    height: :percent(50),
-    (edit frame) => skyline.draw(edit frame, map, view, app.selected_peak()),
-  )
-  ui.panel("Summits, left to right", () => {
-    ui.canvas((edit frame) => legend.draw(edit frame, map, view, app.selected_peak()))
-  })
+  if app.layout is not :map {
+    ui.canvas(
+      height: :weighted(6),
+      (edit frame) => skyline.draw(edit frame, map, view, app.selected_peak()),
+    )
+  }
 
-  ui.label(app.notice, style: Style { color: :yellow, bold: true })
+  if app.layout is not :skyline { map_and_legend(edit app, map, view) }
+  status_lines(app, map, view)
   ui.label("v viewpoint  Tab summit  , . turn  q quit", style: Style { dim: true })
+}
+
+fn map_and_legend(edit app: App, map: Survey, view: Panorama) {
+  ui.row(height: :weighted(5), () => {
+    ui.panel(
+      "Map · {status.cursor(app, view)}",
+      width: :fill,
+      () => ui.with_size((columns, rows) => {
+        app.resize_map(columns, rows)
+        ui.canvas((edit frame) => plan.draw(edit frame, app, map))
+      }),
+    )
+
+    ui.panel("Summits, left to right", width: :percent(55), () => {
+      ui.canvas((edit frame) => legend.draw(edit frame, map, view, app.selected_peak()))
+    })
+  })
+}
+
+fn status_lines(app: App, map: Survey, view: Panorama) {
+  (title, detail): (Text, Text) = if app.selected is some(item) {
+    status.describe(map, view, item)
+  } else {
+    ("", "")
+  }
+
+  ui.label(title, style: Style { bold: true })
+  if app.notice.is_empty() { return ui.label(detail) }
+  ui.text(app.notice, style: Style { color: :yellow, bold: true })
 }
 
 fn heading(view: Panorama) {

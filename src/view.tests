@@ -1,3 +1,4 @@
+import ./chart
 import ./driver { Driver, after, back_tab }
 import ./sample
 
@@ -24,4 +25,26 @@ test "the view turns past north, and has a widest and a narrowest" {
 
 test "a screen of any size can be drawn" (columns: u8, rows: u8) {
   expect Driver.new(sample.ghorepani(), (Int(columns), Int(rows))).screen.lines().size <= rows
+}
+
+test "the map opens with every peak on it" {
+  app = after("").app
+  expect app.map.peaks.all(peak => app.chart.shows(chart.place_of(peak.spot)))
+  expect after("").screen.count("▲") == 8 and after("").screen.count("@") == 1
+}
+
+test "the cursor selects what it's on, and says how far away that is" {
+  expect after("\t\tk").app.selected is none
+  back = after("\t\tkj").screen
+  expect back.contains("▲ Dhaulagiri / धौलागिरी, 8,167 m")
+    and back.contains("Map · 38.8 km at 327.6°")
+}
+
+test "Space goes through the things that share a cell" {
+  expect after("\t\t ").app.selected == :line(0) and after("\t\t  ").app.selected == :peak(1)
+}
+
+test "z gives the whole screen to the skyline, and then to the map" {
+  expect not after("z").screen.contains("Map") and not after("zz").screen.contains("█")
+  expect after("zzz").screen == after("").screen
 }

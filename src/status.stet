@@ -1,0 +1,45 @@
+// Says in words what's under the cursor.
+import ./app { App, Item }
+import ./measures { meters, rough_length }
+import ./panorama { Panorama }
+import ./space { Offset }
+import ./survey { Survey }
+
+// Where the cursor is from the viewpoint.
+pub fn cursor(app: App, view: Panorama) -> Text {
+  (place, stand) = (app.chart.cursor, view.viewpoint.spot)
+  offset = Offset { east: place.east - stand.east, north: place.north - stand.north }
+  if not offset.has_bearing() { return "at viewpoint" }
+  "{rough_length(offset.distance())} at {measures.bearing(offset)}"
+}
+
+// Returns two lines.
+pub fn describe(map: Survey, view: Panorama, item: Item) -> (Text, Text) {
+  match item {
+    :peak(index) => {
+      peak = map.peaks[index]
+      ("▲ {peak.names.both()}, {meters(peak.spot.height)} m", visibility(view, index))
+    }
+    :viewpoint(index) => {
+      viewpoint = map.viewpoints[index]
+      ("Viewpoint: {viewpoint.name}", "The ground is at {meters(viewpoint.spot.height)} m.")
+    }
+    :corner(index, point) => {
+      line = map.lines[index]
+      ("Point {point + 1} of {line.name}", "It's at {meters(line.points[point].height)} m.")
+    }
+    :line(index) => {
+      line = map.lines[index]
+      (line.name, "A {line.kind.name} with {line.points.size} points.")
+    }
+  }
+}
+
+fn visibility(view: Panorama, peak: Size) -> Text {
+  sighting = view.sighting_of(peak) else return "The viewpoint is right on it."
+  match sighting.status {
+    :visible => "Visible from {view.viewpoint.name}."
+    :out_of_view => "Outside this view. Turn with , and ."
+    :hidden(_) => "Hidden."
+  }
+}
