@@ -19,6 +19,8 @@ pub data App {
   layout: Layout = :both,
   // This is shown until the next key.
   notice: Text = "",
+  // Why the map isn't saved. It's shown for as long as that lasts.
+  save_problem: Text? = none,
 }
 
 pub fn App.new(take map: Survey) -> App {

@@ -1,4 +1,4 @@
-// viewboard
+// viewboard [FILE] [--empty]
 //
 // Shows which mountains can be seen from a lodge, and designs a signboard that names them.
 import cli
@@ -8,39 +8,91 @@ import terminal
 import extra/term_ui as ui
 import ./app { App }
 import ./sample
+import ./storage { MapFile }
+import ./survey { Survey }
 import ./view
 
-// Composes a labeled skyline from a map of peaks, ridges and roofs.
-data Options is cli.Cli {}
+// Composes a labeled skyline from a map of peaks, ridges and roofs. The map is saved in FILE, or in
+// lodge.json, as it changes.
+data Options {
+  file: cli.File?,
+  empty: Bool,  // start a new map with nothing on it, and not from the sample
+}
+
+Options is cli.Cli { file as "FILE" }
 
 // How long the program has to finish after a signal such as SIGTERM.
 const time_to_stop = 5s
-
+const save_interval = 500ms
 const screen_options = ui.Options { uses_mouse: false, uses_alt: false }
 
-// Takes over the terminal, runs the view until it ends, and then puts the terminal back.
-fn run_on_screen(edit app: App) -> ui.Ending {
-  (ending, received) = terminal.full_screen(time_to_stop, screen => with ScreenIo = screen.io() {
-    ui.run(edit app, screen_options, (edit draft, edit provider) => with ui.View = edit provider {
-      view.show(edit draft)
-    })
-  })
+data State { app: App, file: MapFile }
 
-  // If a signal stopped the program, it exits by that signal once main has returned.
-  if received is some(signal) { Signals.exit_with_signal(signal) }
-  ending
+fn open(path: Path, is_empty: Bool) -> State {
+  (file, map) = storage.open(path, if is_empty { sample.empty() } else { sample.ghorepani() })
+  var app = App.new(map)
+  if not file.exists() and not is_empty {
+    app.say("This is a sample. Start with --empty for a map of your own.")
+  }
+
+  State { app, file }
 }
 
-fn main() -> u8 {
-  _ = cli.read<Options>("viewboard") catch e { return cli.report(e) }
-  var app = App.new(sample.ghorepani())
-  ending = run_on_screen(edit app) catch e {
+// Editing goes on after a failure, and the save is tried again.
+fn autosave(path: Path, edit state: State) {
+  if state.file.holds(state.app.map) {
+    state.app.save_problem = none
+    return
+  }
+
+  if ui.every("save", save_interval) {
+    state.file.save_changes(path, state.app.map) catch e { state.app.save_problem = "{e}" }
+  }
+}
+
+// Takes over the terminal, runs the view until it ends, and then puts the terminal back.
+fn run_on_screen(path: Path, edit state: State) -> u8 {
+  (ending, received) = terminal.full_screen(time_to_stop, screen => with ScreenIo = screen.io() {
+    ui.run(edit state, screen_options, (edit draft, edit provider) => with ui.View = edit provider {
+      view.show(edit draft.app)
+      autosave(path, edit draft)
+    })
+  }) catch e {
     return io.report(1, "viewboard: can't use the terminal: {e}")
   }
 
-  // Save the user's work however it ended, but act on what they chose only after a quit.
+  // If a signal stopped the program, it exits by that signal once main has returned.
+  if received is some(signal) { Signals.exit_with_signal(signal) }
   match ending {
     :quit => 0
     :interrupted => 130  // as a shell reports Ctrl-C
   }
+}
+
+// Keeps a map that its own file won't take.
+fn rescue(map: Survey) {
+  path: Path = "./unsaved-{Clock.now().ms()}.json"
+  text = storage.to_json(map)
+  io.save_new(path, text) catch e {
+    Console.print(text)
+    return Log.line("viewboard: the map is printed above, since it can't be kept in {e}")
+  }
+
+  Log.line("viewboard: your changes are kept in {path.display()}")
+}
+
+fn main() -> u8 {
+  options = cli.read<Options>("viewboard") catch e { return cli.report(e) }
+  path: Path = if options.file is some(file) { file.path() } else { "lodge.json" }
+  var state = open(path, options.empty) catch e {
+    return io.report(1, "viewboard: can't read the map: {e}")
+  }
+
+  code = run_on_screen(path, edit state)
+  state.file.save_changes(path, state.app.map) catch e {
+    rescue(state.app.map)
+    return io.report(1, "viewboard: can't save the map: {e}")
+  }
+
+  code
 }

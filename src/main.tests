@@ -1,14 +1,17 @@
 // These tests run the real main on a fake terminal. Time is simulated, so waiting takes no time.
 import sockets { FakeSignals }
-import system { FakeEnv, FakeLog, FakeStdin, FakeStdout }
+import system { FakeDisk, FakeEnv, FakeLog, FakeStdin, FakeStdout }
 import unix { FakeTerminal }
 
 with Env = FakeEnv.new(),
+  Fs, Disk, FileInfo, FileControl = FakeDisk.new(),
   Log = FakeLog.new(),
   Signals = FakeSignals.new(),
   Stdin = FakeStdin { input: [], stays_open: true },
   Stdout, Console = FakeStdout.new(),
   Terminal = FakeTerminal.new()
+
+fn saved_facing() -> Int { open("lodge.json", true).app.viewpoint().arc.facing }
 
 test "q quits, and the terminal is put back" {
   // If the q were lost, the program would rightly keep running.
@@ -35,4 +38,38 @@ test "the terminal is put back after SIGTERM" {
 test "it says so if there's no terminal" {
   Terminal.attached = false
   expect main() == 1 and Log.lines.any(line => line.contains("can't use the terminal"))
+}
+
+test "the last change is saved however the program ends" {
+  run_as_written()
+  Stdin.after(1s, ".")
+  if each(true, false) {
+    Signals.after(1100ms, :term)
+  } else {
+    Stdin.after(1100ms, each("q", "\x03"))
+  }
+
+  _ = main()
+  expect saved_facing() == 10
+}
+
+test "a file that isn't a valid map is left alone" {
+  good = storage.to_json(sample.ghorepani())
+  damaged: Text = each(
+    "shopping list",
+    good.replace("816700", "9816700"),
+    good.replace("Fishtail", ""),
+    good.replace("title", "heading"),
+  )
+  Fs.files["lodge.json"] = copy damaged.bytes
+  expect main() == 1 and Fs.files["lodge.json"] == damaged.bytes
+  expect Log.lines.any(line => line.contains("can't read the map"))
+}
+
+test "with a full disk it warns, and prints the map at the end" {
+  run_as_written()
+  Fs.free_bytes = 0
+  Stdin.after(1s, ".")
+  Stdin.after(3s, "q")
+  expect main() == 1 and Stdout.out.contains("SAVED") and Stdout.out.contains(`"facing": 10`)
 }

@@ -99,3 +99,8 @@ pub fn ghorepani() -> Survey {
   hill = Viewpoint { name: "Hill", spot: at(-1050, -60, 3210), arc }
   Survey.new("Ghorepani Mountain View", [terrace, hill], peaks, lines)
 }
+
+// The terrace is the map's origin.
+pub fn empty() -> Survey {
+  Survey.new("Mountain View", [Viewpoint { name: "Terrace", spot: at(0, 0, 0) }])
+}

@@ -1,5 +1,6 @@
 // Places on the map, and where they are from someone's eye. Every length is a whole number of
 // centimeters, so that what hides what, and what is left of what, can be decided without rounding.
+import json { Json }
 
 pub const meter = 100
 pub const kilometer = 1000 * meter
@@ -19,6 +20,12 @@ pub type Height = Int where lowest <= it <= highest
 
 // `east` and `north` are measured from the map's origin, and `height` from sea level.
 pub data Spot { east: Coordinate, north: Coordinate, height: Height }
+
+pub Spot is Json {
+  east as "east_cm"
+  north as "north_cm"
+  height as "height_cm"
+}
 
 // This is wide enough for the far side of a mountain in the opposite corner of the map.
 pub type Span = Int where -4 * map_reach <= it <= 4 * map_reach

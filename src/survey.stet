@@ -1,4 +1,5 @@
 // All that has been put on the map. It changes only through `apply`.
+import json { Json }
 import unicode
 import ./compass { Arc }
 import ./space { Spot }
@@ -33,6 +34,8 @@ pub type Survey {
   pub readonly peaks: List<Peak> = [],
   pub readonly lines: List<Line> = [],
 }
+
+pub Survey is Json { is_saved = true }
 
 pub fn Survey.new(
   take title: Name,

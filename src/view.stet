@@ -31,6 +31,10 @@ pub fn show(edit app: App) {
 
   if app.layout is not :skyline { map_and_legend(edit app, map, view) }
   status_lines(app, map, view)
+  if app.save_problem is some(problem) {
+    ui.text("NOT SAVED: {problem}", style: Style { color: :red, bold: true })
+  }
+
   ui.label("v viewpoint  Tab summit  , . turn  q quit", style: Style { dim: true })
 }
 

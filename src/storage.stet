@@ -1,0 +1,38 @@
+// The map's file.
+import file_changes { Snapshot }
+import json
+import ./survey { Survey }
+
+// `snapshot` is what the file held when it was last read or written. `saved` is the map then, or
+// none if it may not have reached the disk.
+pub type MapFile { snapshot: Snapshot, saved: Survey? }
+
+// A missing file gives `fresh`, and isn't created until that's changed.
+pub fn open(path: Path, fresh: Survey) -> (MapFile, Survey) {
+  snapshot = file_changes.snapshot(path)
+  map = if snapshot.bytes is some(bytes) { json.decode_saved<Survey>(bytes) } else { fresh }
+  (MapFile { snapshot, saved: map }, map)
+}
+
+pub fn MapFile.exists(self) -> Bool { @snapshot.bytes is not none }
+pub fn MapFile.holds(self, map: Survey) -> Bool { @saved == map }
+
+// Fails if someone else has changed the file, and leaves their work alone.
+pub fn MapFile.save_changes(edit self, path: Path, map: Survey) {
+  if @holds(map) { return }
+
+  bytes = to_json(map).into_bytes()
+  @snapshot.replace_if_unchanged(path, bytes) catch e {
+    // A save can fail after it has replaced the file. The next one mustn't take that for someone
+    // else's.
+    if file_changes.snapshot(path).bytes == bytes {
+      self = MapFile { snapshot: Snapshot { bytes }, saved: none }
+    }
+
+    fail e
+  }
+
+  self = MapFile { snapshot: Snapshot { bytes }, saved: map }
+}
+
+pub fn to_json(map: Survey) -> Text { json.pretty(json.encode(map)) + "\n" }
