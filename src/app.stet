@@ -2,6 +2,7 @@
 import ./chart { Chart, Place, place_of }
 import ./compass { Arc }
 import ./panorama { Panorama }
+import ./questions { Question }
 import ./space { Spot }
 import ./survey { Change, Survey, Viewpoint }
 
@@ -17,6 +18,7 @@ pub data App {
   chart: Chart,
   selected: Item? = none,
   layout: Layout = :both,
+  question: Question? = none,
   // This is shown until the next key.
   notice: Text = "",
   // Why the map isn't saved. It's shown for as long as that lasts.
@@ -38,6 +40,11 @@ pub fn App.selected_line(self) -> Size? {
   if @selected is some(:line(index) | :corner(index, _)) { index } else { none }
 }
 
+pub fn App.need_selection(edit self) -> Item? {
+  if @selected is none { @say("Select something first, with Tab or the cursor.") }
+  @selected
+}
+
 // A whole line isn't at any one spot.
 pub fn App.spot_of(self, item: Item) -> Spot? {
   match item {
@@ -48,10 +55,17 @@ pub fn App.spot_of(self, item: Item) -> Spot? {
   }
 }
 
+// Makes all of these changes, or fails and makes none.
+pub fn App.change(edit self, changes: [Change]) {
+  var changed = @map
+  for change in changes { changed.apply(change) }
+  @map = changed
+}
+
 // Returns false if the change is refused, and says why.
-pub fn App.change(edit self, change: Change) -> Bool {
-  @map.apply(change) catch refusal {
-    @notice = refusal.message
+pub fn App.attempt(edit self, change: Change) -> Bool {
+  @change([change]) catch refusal {
+    @say(refusal.message)
     return false
   }
 
@@ -74,7 +88,7 @@ pub fn App.widen(edit self, degrees: Int) {
 }
 
 fn App.look(edit self, arc: Arc) {
-  _ = @change(:set_viewpoint(@standing, Viewpoint { ..@viewpoint(), arc }))
+  _ = @attempt(:set_viewpoint(@standing, Viewpoint { ..@viewpoint(), arc }))
 }
 
 pub fn App.say(edit self, notice: Str) { @notice = notice }
@@ -98,6 +112,11 @@ pub fn App.select(edit self, item: Item) {
 
 pub fn App.move_cursor(edit self, right: Int, up: Int) {
   @chart.step(right, up)
+  @selected = @items_at_cursor().first()
+}
+
+pub fn App.put_cursor(edit self, place: Place) {
+  @chart.go_to(place)
   @selected = @items_at_cursor().first()
 }
 

@@ -1,11 +1,23 @@
 // What each key does.
 import extra/tui { Key }
 import ./app { App }
+import ./questions { ask }
 
 // Returns false if the key means nothing now.
 pub fn press(edit app: App, key: Key, has_shift: Bool) -> Bool {
   app.notice.clear()
-  look_around(edit app, key, has_shift)
+  edit_map(edit app, key) or look_around(edit app, key, has_shift)
+}
+
+fn edit_map(edit app: App, key: Key) -> Bool {
+  match key {
+    :char('p') => ask(edit app, :new_peak)
+    :char('n') => ask(edit app, :new_viewpoint)
+    :char('e') | :enter => if app.need_selection() is some(item) { ask(edit app, :revise(item)) }
+    else => return false
+  }
+
+  true
 }
 
 fn look_around(edit app: App, key: Key, has_shift: Bool) -> Bool {
@@ -20,6 +32,7 @@ fn look_around(edit app: App, key: Key, has_shift: Bool) -> Bool {
     :char('+' | '=') => app.chart.zoom_out(-1)
     :char('-') => app.chart.zoom_out(1)
     :char('f') => app.show_whole_map()
+    :char('g') => ask(edit app, :go_to)
     :char('c') => app.select(:viewpoint(app.standing))
     :char(' ') => app.select_next_at_cursor()
     :char('z') => app.next_layout()

@@ -7,6 +7,7 @@ import screen_io { ScreenIo }
 import terminal
 import extra/term_ui as ui
 import ./app { App }
+import ./questions
 import ./sample
 import ./storage { MapFile }
 import ./survey { Survey }
@@ -31,6 +32,7 @@ data State { app: App, file: MapFile }
 fn open(path: Path, is_empty: Bool) -> State {
   (file, map) = storage.open(path, if is_empty { sample.empty() } else { sample.ghorepani() })
   var app = App.new(map)
+  if not file.exists() and is_empty { questions.ask_for_first_viewpoint(edit app) }
   if not file.exists() and not is_empty {
     app.say("This is a sample. Start with --empty for a map of your own.")
   }

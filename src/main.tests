@@ -73,3 +73,12 @@ test "with a full disk it warns, and prints the map at the end" {
   Stdin.after(3s, "q")
   expect main() == 1 and Stdout.out.contains("SAVED") and Stdout.out.contains(`"facing": 10`)
 }
+
+test "an empty map begins by asking how high the terrace is"
+    with Env = FakeEnv { vars: Map(), arguments: ["ours.json", "--empty"] } {
+  run_as_written()
+  Stdin.after(1s, "\r3440\rq")
+  expect main() == 0
+  map = open("ours.json", false).app.map
+  expect map.peaks.is_empty() and map.viewpoints[0].spot.height == 344_000
+}

@@ -1,4 +1,5 @@
 // Lengths and bearings as people write them.
+import unicode
 import ./compass
 import ./space { Offset, kilometer, meter }
 
@@ -7,6 +8,22 @@ type Meters = Decimal(2)
 
 pub fn meters(length: Int) -> Text {
   Meters.units(length).text().with_commas().without_trailing_zeros()
+}
+
+// Reads a number in the digits of any script. A comma can only set off thousands, so 2,5 isn't 25.
+pub fn read_hundredths(typed: Str) -> Int? {
+  var text = ""
+  for char in typed.trim_prefix("+").chars {
+    if unicode.digit_value(char) is some(digit) {
+      text.add_int(digit)
+    } else {
+      text.push_char(char)
+    }
+  }
+
+  plain = text.replace(",", "")
+  if plain != text and plain.with_commas() != text { return none }
+  Meters.read(plain)?.units
 }
 
 pub fn rough_length(length: F64) -> Text {

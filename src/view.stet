@@ -2,6 +2,7 @@
 import extra/term_ui as ui
 import extra/tui { Style }
 import ./app { App }
+import ./dialogs
 import ./keys
 import ./legend
 import ./measures
@@ -36,6 +37,7 @@ pub fn show(edit app: App) {
   }
 
   ui.label("v viewpoint  Tab summit  , . turn  q quit", style: Style { dim: true })
+  dialogs.show_question(edit app)
 }
 
 fn map_and_legend(edit app: App, map: Survey, view: Panorama) {

@@ -1,0 +1,109 @@
+// The forms that the editor opens, and what their answers do.
+import ./app { App, Item }
+import ./chart { Place }
+import ./form { Form, Mistake, spot_entries }
+import ./space { Coordinate, Spot }
+import ./survey { Names, Peak, Viewpoint }
+
+pub type Purpose = new_peak | new_viewpoint | revise(Item) | go_to
+pub data Question { purpose: Purpose, form: Form }
+
+pub fn ask(edit app: App, purpose: Purpose) {
+  app.question = Question { purpose, form: form_for(app, purpose) }
+}
+
+fn form_for(app: App, purpose: Purpose) -> Form {
+  here = spot_entries(app.chart.cursor.east, app.chart.cursor.north, none)
+  match purpose {
+    :new_peak => Form {
+      title: "New peak",
+      entries: [(:local_name, ""), (:visitor_name, "")] + here,
+    }
+    :new_viewpoint => Form { title: "New viewpoint", entries: [(:plain_name, "")] + here }
+    :go_to => Form {
+      title: "Go out from the viewpoint",
+      entries: [(:bearing, ""), (:distance, "")],
+    }
+    :revise(:peak(index)) => {
+      peak = app.map.peaks[index]
+      with_spot(
+        "Peak",
+        [(:local_name, peak.names.local), (:visitor_name, peak.names.visitor)],
+        peak.spot,
+      )
+    }
+    :revise(:viewpoint(index)) => {
+      viewpoint = app.map.viewpoints[index]
+      with_spot("Viewpoint", [(:plain_name, viewpoint.name)], viewpoint.spot)
+    }
+    :revise(:corner(line, point)) => with_spot("Point", [], app.map.lines[line].points[point])
+    :revise(:line(index)) => Form {
+      title: "Rename",
+      entries: [(:plain_name, app.map.lines[index].name)],
+    }
+  }
+}
+
+fn with_spot(title: Str, names: List<(form.Field, Text)>, spot: Spot) -> Form {
+  Form { title, entries: names + spot_entries(spot.east, spot.north, spot.height) }
+}
+
+// Nothing on a new map looks right until the terrace has its real height.
+pub fn ask_for_first_viewpoint(edit app: App) {
+  entries = [(form.Field.plain_name, app.viewpoint().name)] + spot_entries(0, 0, none)
+  app.question = Question {
+    purpose: :revise(:viewpoint(0)),
+    form: Form { title: "Where do guests stand?", entries },
+  }
+}
+
+// Closes the question, unless the answer has a mistake or is refused.
+pub fn answer(edit app: App, question: Question) {
+  (filled, ground) = (question.form, app.viewpoint().spot.height)
+  match question.purpose {
+    :new_peak => {
+      app.change([:add_peak(Peak { names: names_in(filled), spot: filled.spot(ground) })])
+      app.select(:peak(app.map.peaks.size - 1))
+    }
+    :new_viewpoint => {
+      app.change([:add_viewpoint(revised(app.viewpoint(), filled, ground))])
+      app.standing = app.map.viewpoints.size - 1
+      app.select(:viewpoint(app.standing))
+    }
+    :revise(item) => {
+      app.change(revisions(app, item, filled))
+      app.select(item)
+    }
+    :go_to => app.put_cursor(destination(app.viewpoint().spot, filled))
+  }
+
+  app.question = none
+}
+
+fn revisions(app: App, item: Item, filled: Form) -> List<survey.Change> {
+  ground = app.viewpoint().spot.height
+  match item {
+    :peak(index) => [:rename_peak(index, names_in(filled)), :move_peak(index, filled.spot(ground))]
+    :viewpoint(index) => [:set_viewpoint(index, revised(app.map.viewpoints[index], filled, ground))]
+    :corner(line, point) => [:move_corner(app.map.lines[line].points[point], filled.spot(ground))]
+    :line(index) => [:rename_line(index, filled.name(:plain_name))]
+  }
+}
+
+fn names_in(filled: Form) -> Names {
+  Names { local: filled.name(:local_name), visitor: filled.name(:visitor_name) }
+}
+
+fn revised(viewpoint: Viewpoint, filled: Form, ground: space.Height) -> Viewpoint {
+  Viewpoint { ..viewpoint, name: filled.name(:plain_name), spot: filled.spot(ground) }
+}
+
+fn destination(from: Spot, filled: Form) -> Place {
+  angle = (F64(filled.number(:bearing, 0, 360 * 100)) / 100.0).to_radians()
+  distance = F64(filled.number(:distance, 0, 3 * space.map_reach))
+  off_the_map = Mistake { field: :distance, message: "leads off the edge of the map" }
+  Place {
+    east: Coordinate.of(from.east + space.rounded(distance * angle.sin())) else fail off_the_map,
+    north: Coordinate.of(from.north + space.rounded(distance * angle.cos())) else fail off_the_map,
+  }
+}
