@@ -1,6 +1,7 @@
 // The state of the editor, and what the user can do to it. It knows nothing of keys or files.
 import ./chart { Chart, Place, place_of }
 import ./compass { Arc }
+import ./drawing { Sketch }
 import ./panorama { Panorama }
 import ./questions { Question }
 import ./space { Spot }
@@ -9,6 +10,7 @@ import ./survey { Change, Survey, Viewpoint }
 // Something on the map, by its position in the survey's lists.
 pub type Item = viewpoint(Size) | peak(Size) | corner(line: Size, point: Size) | line(Size)
 
+pub type Mode = browsing | drawing(Sketch)
 pub type Layout = both | skyline | map
 
 pub data App {
@@ -17,6 +19,7 @@ pub data App {
   standing: Size = 0,
   chart: Chart,
   selected: Item? = none,
+  mode: Mode = :browsing,
   layout: Layout = :both,
   question: Question? = none,
   // This is shown until the next key.
@@ -31,6 +34,28 @@ pub fn App.new(take map: Survey) -> App {
 
 pub fn App.viewpoint(self) -> Viewpoint { @map.viewpoints[@standing] }
 pub fn App.panorama(self) -> Panorama { Panorama.new(@map, @viewpoint()) }
+
+pub fn App.sketch(self) -> Sketch {
+  :drawing(sketch) = @mode else panic("a line is being drawn")
+  sketch
+}
+
+// The map as it would be if the work in progress were finished now.
+pub fn App.preview(self) -> Survey {
+  var map = @map
+  if @pending_change() is some(change) {
+    map.apply(change) catch _ {}  // The refusal is reported when the user tries to finish.
+  }
+
+  map
+}
+
+fn App.pending_change(self) -> Change? {
+  match @mode {
+    :browsing => none
+    :drawing(sketch) => :add_line(try sketch.to_line("the new {sketch.kind.name}"))
+  }
+}
 
 pub fn App.selected_peak(self) -> Size? {
   if @selected is some(:peak(index)) { index } else { none }
@@ -115,9 +140,10 @@ pub fn App.move_cursor(edit self, right: Int, up: Int) {
   @selected = @items_at_cursor().first()
 }
 
+// This is an exact place, so it doesn't select what's merely in the same cell.
 pub fn App.put_cursor(edit self, place: Place) {
   @chart.go_to(place)
-  @selected = @items_at_cursor().first()
+  @selected = none
 }
 
 // One cell can hold many things, when the map is zoomed out.

@@ -79,6 +79,12 @@ pub fn Chart.zoom_out(edit self, steps: Int) {
   @center = @cursor
 }
 
+// Zooms until a cell is at least this wide, if it can be.
+pub fn Chart.zoom_to(edit self, cell_width: Int) {
+  @zoom = cell_widths.find_where(width => width >= cell_width) else cell_widths.size - 1
+  @center = @cursor
+}
+
 // Zooms in as far as it can while it shows the cursor and these places.
 pub fn Chart.fit(edit self, places: [Place]) {
   var low = @cursor, high = @cursor

@@ -76,6 +76,12 @@ pub fn draw(edit frame: Frame, app: App, map: Survey) {
     }
   }
 
+  if app.mode is :drawing(sketch) {
+    for point in sketch.points {
+      mark(edit frame, chart, place_of(point), "•", paint.selection_color)
+    }
+  }
+
   for peak in map.peaks { mark(edit frame, chart, place_of(peak.spot), "▲", :usual) }
   for viewpoint in map.viewpoints {
     mark(edit frame, chart, place_of(viewpoint.spot), "o", :cyan)
@@ -85,7 +91,8 @@ pub fn draw(edit frame: Frame, app: App, map: Survey) {
 }
 
 fn line_color(app: App, index: Size, kind: survey.Kind) -> Color {
-  if app.selected_line() == index { return paint.selection_color }
+  is_sketch = index == app.map.lines.size
+  if is_sketch or app.selected_line() == index { return paint.selection_color }
   match kind {
     :ridge => :green
     :roof => :rgb(200, 140, 84)

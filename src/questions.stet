@@ -1,11 +1,12 @@
 // The forms that the editor opens, and what their answers do.
 import ./app { App, Item }
 import ./chart { Place }
+import ./drawing
 import ./form { Form, Mistake, spot_entries }
 import ./space { Coordinate, Spot }
 import ./survey { Names, Peak, Viewpoint }
 
-pub type Purpose = new_peak | new_viewpoint | revise(Item) | go_to
+pub type Purpose = new_peak | new_viewpoint | new_point | new_line | revise(Item) | go_to
 pub data Question { purpose: Purpose, form: Form }
 
 pub fn ask(edit app: App, purpose: Purpose) {
@@ -20,6 +21,14 @@ fn form_for(app: App, purpose: Purpose) -> Form {
       entries: [(:local_name, ""), (:visitor_name, "")] + here,
     }
     :new_viewpoint => Form { title: "New viewpoint", entries: [(:plain_name, "")] + here }
+    :new_point => {
+      // A roof is often level, and a ridge hardly ever is.
+      sketch = app.sketch()
+      height = if sketch.kind is :roof { sketch.points.last()?.height } else { none }
+      entries = spot_entries(app.chart.cursor.east, app.chart.cursor.north, height)
+      Form { title: "Top of the {sketch.kind.name} here", entries }
+    }
+    :new_line => Form { title: "New {app.sketch().kind.name}", entries: [(:plain_name, "")] }
     :go_to => Form {
       title: "Go out from the viewpoint",
       entries: [(:bearing, ""), (:distance, "")],
@@ -70,6 +79,12 @@ pub fn answer(edit app: App, question: Question) {
       app.standing = app.map.viewpoints.size - 1
       app.select(:viewpoint(app.standing))
     }
+    :new_point => {
+      spot = filled.spot(ground)
+      app.put_cursor(chart.place_of(spot))
+      drawing.add_point(edit app, spot)
+    }
+    :new_line => drawing.finish(edit app, filled.name(:plain_name))
     :revise(item) => {
       app.change(revisions(app, item, filled))
       app.select(item)

@@ -18,9 +18,9 @@ pub fn show(edit app: App) {
       and mods is :plain | :shift
       and keys.press(edit app, key, mods.has_shift)
   )
-  if ui.is_pressed(:char('q')) { ui.quit() }
+  if app.mode is :browsing and ui.is_pressed(:char('q')) { ui.quit() }
 
-  map = app.map
+  map = app.preview()
   view = Panorama.new(map, map.viewpoints[app.standing])
   heading(view)
   if app.layout is not :map {
@@ -36,7 +36,7 @@ pub fn show(edit app: App) {
     ui.text("NOT SAVED: {problem}", style: Style { color: :red, bold: true })
   }
 
-  ui.label("v viewpoint  Tab summit  , . turn  q quit", style: Style { dim: true })
+  ui.label(keys.hint(app), style: Style { color: :cyan, reverse: app.mode is not :browsing })
   dialogs.show_question(edit app)
 }
 

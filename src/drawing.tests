@@ -1,0 +1,30 @@
+import ./driver { after, escape }
+import ./helpers { at }
+import ./sample
+
+test "a ridge is drawn from peak to peak, through a pass" {
+  map = after("\t\t\trg355\r35000\r 4000\r\t\t\t\t \rThe Gap\r").app.map
+  line = map.lines[7]
+  expect line.name == "The Gap" and line.kind is :ridge and line.points.size == 3
+  expect line.points[0] == map.peaks[2].spot and line.points[2] == map.peaks[3].spot
+  expect line.points[1].height == 4000 * meter
+}
+
+test "a roof hides a summit as soon as it's drawn" {
+  var builder = after("g0\r10\ro+5\rll \r")
+  expect builder.screen.contains("×   8.0° Nilgiri") and builder.app.map == sample.ghorepani()
+  builder.press("\rShed\r")
+  expect builder.app.map.lines[7]
+    == Line { kind: :roof, name: "Shed", points: [at(0, 10, 2879), at(2, 10, 2879)] }
+  expect builder.screen.count("Nilgiri") == 1 and builder.screen.contains("5 visible, 3 hidden")
+}
+
+test "a line needs two different points" {
+  expect after("\tr \r").screen.contains("needs two points")
+  expect after("\tr\t \x7f\r").screen.contains("needs two points")
+}
+
+test "Esc drops the sketch" {
+  app = after("\tr\t {escape}").app
+  expect app.mode is :browsing and app.map == sample.ghorepani()
+}
