@@ -2,6 +2,7 @@
 import ./chart { Chart, Place, place_of }
 import ./compass { Arc }
 import ./drawing { Sketch }
+import ./moving { Load }
 import ./panorama { Panorama }
 import ./questions { Question }
 import ./space { Spot }
@@ -10,7 +11,7 @@ import ./survey { Change, Survey, Viewpoint }
 // Something on the map, by its position in the survey's lists.
 pub type Item = viewpoint(Size) | peak(Size) | corner(line: Size, point: Size) | line(Size)
 
-pub type Mode = browsing | drawing(Sketch)
+pub type Mode = browsing | drawing(Sketch) | carrying(Load)
 pub type Layout = both | skyline | map
 
 pub data App {
@@ -53,6 +54,7 @@ pub fn App.preview(self) -> Survey {
 fn App.pending_change(self) -> Change? {
   match @mode {
     :browsing => none
+    :carrying(load) => moving.change_for(self, load)
     :drawing(sketch) => :add_line(try sketch.to_line("the new {sketch.kind.name}"))
   }
 }
@@ -137,7 +139,7 @@ pub fn App.select(edit self, item: Item) {
 
 pub fn App.move_cursor(edit self, right: Int, up: Int) {
   @chart.step(right, up)
-  @selected = @items_at_cursor().first()
+  if @mode is not :carrying(_) { @selected = @items_at_cursor().first() }
 }
 
 // This is an exact place, so it doesn't select what's merely in the same cell.

@@ -2,6 +2,7 @@
 import extra/tui { Key }
 import ./app { App }
 import ./drawing
+import ./moving
 import ./questions { ask }
 
 // Returns false if the key means nothing now.
@@ -9,6 +10,7 @@ pub fn press(edit app: App, key: Key, has_shift: Bool) -> Bool {
   app.notice.clear()
   match app.mode {
     :browsing => edit_map(edit app, key) or look_around(edit app, key, has_shift)
+    :carrying(load) => carry(edit app, load, key) or steer(edit app, key, has_shift)
     :drawing(_) => draw_line(edit app, key) or look_around(edit app, key, has_shift)
   }
 }
@@ -16,6 +18,7 @@ pub fn press(edit app: App, key: Key, has_shift: Bool) -> Bool {
 pub fn hint(app: App) -> Text {
   match app.mode {
     :browsing => "v viewpoint  Tab summit  p peak  r ridge  o roof  q quit"
+    :carrying(_) => `Moving: arrows  [ ] down/up 1 m  { } 10 m  + - zoom  Enter keep  Esc cancel`
     :drawing(sketch) => "New {sketch.kind.name}, {sketch.points.size.with_noun("point", "points")}: Space add  Backspace take back  Enter finish  Esc cancel"
   }
 }
@@ -37,6 +40,8 @@ fn edit_map(edit app: App, key: Key) -> Bool {
     :char('p') => ask(edit app, :new_peak)
     :char('r') => drawing.start(edit app, :ridge)
     :char('o') => drawing.start(edit app, :roof)
+    :char('w') => moving.walk(edit app)
+    :char('m') => if app.need_selection() is some(item) { moving.pick_up(edit app, item) }
     :char('n') => ask(edit app, :new_viewpoint)
     :char('e') | :enter => if app.need_selection() is some(item) { ask(edit app, :revise(item)) }
     else => return false
@@ -45,7 +50,35 @@ fn edit_map(edit app: App, key: Key) -> Bool {
   true
 }
 
+fn carry(edit app: App, load: moving.Load, key: Key) -> Bool {
+  match key {
+    :char(']') => moving.raise(edit app, load, 1)
+    :char('[') => moving.raise(edit app, load, -1)
+    :char('}') | :page_up => moving.raise(edit app, load, 10)
+    :char('{') | :page_down => moving.raise(edit app, load, -10)
+    :enter => moving.put_down(edit app, load)
+    :escape => moving.put_back(edit app, load)
+    else => return false
+  }
+
+  true
+}
+
 fn look_around(edit app: App, key: Key, has_shift: Bool) -> Bool {
+  match key {
+    :tab => app.step_through_peaks(if has_shift { -1 } else { 1 })
+    :char(' ') => app.select_next_at_cursor()
+    :char('g') => ask(edit app, :go_to)
+    :char('c') => app.select(:viewpoint(app.standing))
+    :char('v') => app.next_viewpoint()
+    else => return steer(edit app, key, has_shift)
+  }
+
+  true
+}
+
+// These work in every mode.
+fn steer(edit app: App, key: Key, has_shift: Bool) -> Bool {
   stride = if has_shift { 5 } else { 1 }
   match key {
     :left | :char('h') => app.move_cursor(-stride, 0)
@@ -53,16 +86,11 @@ fn look_around(edit app: App, key: Key, has_shift: Bool) -> Bool {
     :up | :char('k') => app.move_cursor(0, stride)
     :down | :char('j') => app.move_cursor(0, -stride)
     :char(letter) if letter is 'H' | 'J' | 'K' | 'L' =>
-      return look_around(edit app, :char(letter.lower_ascii()), true)
+      return steer(edit app, :char(letter.lower_ascii()), true)
     :char('+' | '=') => app.chart.zoom_out(-1)
     :char('-') => app.chart.zoom_out(1)
     :char('f') => app.show_whole_map()
-    :char('g') => ask(edit app, :go_to)
-    :char('c') => app.select(:viewpoint(app.standing))
-    :char(' ') => app.select_next_at_cursor()
     :char('z') => app.next_layout()
-    :tab => app.step_through_peaks(if has_shift { -1 } else { 1 })
-    :char('v') => app.next_viewpoint()
     :char(',') => app.turn(-5)
     :char('.') => app.turn(5)
     :char('<') => app.widen(-10)
