@@ -16,6 +16,9 @@ pub type Layout = both | skyline | map
 
 pub data App {
   map: Survey,
+  // Earlier maps for undo, and later ones for redo. The nearest is last.
+  past: List<Frozen<Survey>> = [],
+  future: List<Frozen<Survey>> = [],
   // The viewpoint that the skyline is seen from.
   standing: Size = 0,
   chart: Chart,
@@ -86,7 +89,10 @@ pub fn App.spot_of(self, item: Item) -> Spot? {
 pub fn App.change(edit self, changes: [Change]) {
   var changed = @map
   for change in changes { changed.apply(change) }
-  @map = changed
+  if changed == @map { return }
+
+  @past.push(Frozen.of(replace(edit @map, changed)))
+  @future.clear()
 }
 
 // Returns false if the change is refused, and says why.
@@ -97,6 +103,39 @@ pub fn App.attempt(edit self, change: Change) -> Bool {
   }
 
   true
+}
+
+pub fn App.remove(edit self, item: Item) {
+  is_removed = @attempt(match item {
+    :peak(index) => :remove_peak(index)
+    :viewpoint(index) => :remove_viewpoint(index)
+    :corner(line, point) => :remove_corner(line, point)
+    :line(index) => :remove_line(index)
+  })
+
+  if not is_removed { return }
+  if item is :viewpoint(index) and index < @standing { @standing -= 1 }
+  @forget_positions()
+  @say("Removed. Press u to undo.")
+}
+
+pub fn App.undo(edit self) {
+  earlier = @past.pop() else return @say("There's nothing to undo.")
+  @future.push(Frozen.of(replace(edit @map, earlier.value)))
+  @forget_positions()
+  @say("Undone. Press U to redo.")
+}
+
+pub fn App.redo(edit self) {
+  later = @future.pop() else return @say("There's nothing to redo.")
+  @past.push(Frozen.of(replace(edit @map, later.value)))
+  @forget_positions()
+}
+
+// After the survey's lists have shifted, a position may name something else, or nothing.
+fn App.forget_positions(edit self) {
+  @selected = none
+  @standing = min(@standing, @map.viewpoints.size - 1)
 }
 
 pub fn App.next_viewpoint(edit self) { @standing = (@standing + 1) % @map.viewpoints.size }

@@ -43,6 +43,9 @@ fn edit_map(edit app: App, key: Key) -> Bool {
     :char('w') => moving.walk(edit app)
     :char('m') => if app.need_selection() is some(item) { moving.pick_up(edit app, item) }
     :char('n') => ask(edit app, :new_viewpoint)
+    :char('d') | :delete => if app.need_selection() is some(item) { app.remove(item) }
+    :char('u') => app.undo()
+    :char('U') => app.redo()
     :char('e') | :enter => if app.need_selection() is some(item) { ask(edit app, :revise(item)) }
     else => return false
   }

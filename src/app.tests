@@ -1,0 +1,63 @@
+import ./driver { after, escape }
+import ./sample
+
+test "a removal can be undone and redone" {
+  removed = after("\t\td").app.map
+  expect removed.peaks == [sample.ghorepani().peaks[0]] + sample.ghorepani().peaks[2..]
+  expect after("\t\tdu").app.map == sample.ghorepani() and after("\t\tduU").app.map == removed
+  expect after("\t\tdu.U").screen.contains("nothing to redo")
+}
+
+test "a second d doesn't remove the peak that took the first one's place" {
+  expect after("\tdd").app.map.peaks.size == 7
+}
+
+test "there's always somewhere to stand" {
+  expect after("vcd").screen.contains("From Terrace") and after("cd").screen.contains("From Hill")
+  expect after("cdcd").screen.contains("last viewpoint")
+  expect after("nRoof\r+5\ru").screen.contains("From Hill")
+}
+
+const gestures: List<Text> = [
+  "\t",
+  " ",
+  "\r",
+  escape,
+  "\x7f",
+  "h",
+  "K",
+  "L",
+  "j",
+  "+",
+  "-",
+  "f",
+  "c",
+  "v",
+  "z",
+  ".",
+  ">",
+  "<",
+  "w",
+  "m",
+  "}",
+  "d",
+  "u",
+  "U",
+  "e",
+  "r",
+  "o",
+  "+9\r",
+  "pA\rB\r7000\r",
+  "nHut\r+2\r",
+  "g20\r900\r",
+  "\tr\t \rLink\r",
+  "co+9\rl \r\rShed\r",
+]
+
+test "whatever is typed, undo leads back to the start" (choices: List<u8>) {
+  var typist = after("")
+  for choice in choices { typist.press(gestures[choice % gestures.size]) }
+
+  typist.press("{escape}{escape}" + "u".repeat(typist.app.past.size))
+  expect typist.app.preview() == sample.ghorepani()
+}
