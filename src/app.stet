@@ -37,7 +37,11 @@ pub fn App.new(take map: Survey) -> App {
 }
 
 pub fn App.viewpoint(self) -> Viewpoint { @map.viewpoints[@standing] }
-pub fn App.panorama(self) -> Panorama { Panorama.new(@map, @viewpoint()) }
+
+pub fn App.panorama(self) -> Panorama {
+  map = @preview()
+  Panorama.new(map, map.viewpoints[@standing])
+}
 
 pub fn App.sketch(self) -> Sketch {
   :drawing(sketch) = @mode else panic("a line is being drawn")
@@ -235,4 +239,16 @@ pub fn App.resize_map(edit self, columns: Size, rows: Size) {
   is_first = @chart.columns == 0
   @chart.resize(columns, rows)
   if is_first and not @map.peaks.is_empty() { @show_whole_map() }
+}
+
+// Takes the map to the place where the selected peak's line of sight is cut.
+pub fn App.show_obstruction(edit self) {
+  view = @panorama()
+  (some(peak), some(found)) = (@selected_peak(), view.obstruction_of(@selected_peak()))
+    else return @say("Select a hidden summit first. They're marked × in the list.")
+
+  stand = place_of(view.viewpoint.spot)
+  @chart.go_to(stand.toward(place_of(@map.peaks[peak].spot), found.fraction()))
+  @chart.fit([stand])
+  @layout = :both
 }

@@ -13,6 +13,13 @@ pub data Place { east: Coordinate, north: Coordinate }
 
 pub fn place_of(spot: Spot) -> Place { Place { east: spot.east, north: spot.north } }
 
+pub fn Place.toward(self, other: Place, fraction: F64) -> Place {
+  Place {
+    east: @east + space.rounded(F64(other.east - @east) * fraction),
+    north: @north + space.rounded(F64(other.north - @north) * fraction),
+  }
+}
+
 pub type Chart {
   pub readonly cursor: Place,
   center: Place,

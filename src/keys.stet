@@ -71,6 +71,7 @@ fn look_around(edit app: App, key: Key, has_shift: Bool) -> Bool {
   match key {
     :tab => app.step_through_peaks(if has_shift { -1 } else { 1 })
     :char(' ') => app.select_next_at_cursor()
+    :char('b') => app.show_obstruction()
     :char('g') => ask(edit app, :go_to)
     :char('c') => app.select(:viewpoint(app.standing))
     :char('v') => app.next_viewpoint()

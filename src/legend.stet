@@ -2,17 +2,10 @@
 import extra/tui { Frame, Style }
 import ./measures
 import ./paint
-import ./panorama { Cause, Panorama, Sighting }
+import ./panorama { Panorama, Sighting }
 import ./survey { Survey }
 
 const names_column = 11
-
-pub fn cause_name(map: Survey, cause: Cause) -> Text {
-  match cause {
-    :line(i) => map.lines[i].name
-    :peak(i) => map.peaks[i].names.both()
-  }
-}
 
 // `selected` is a position in the survey's peaks, and is kept in sight.
 pub fn draw(edit frame: Frame, map: Survey, view: Panorama, selected: Size?) {

@@ -125,6 +125,10 @@ pub fn Panorama.sighting_of(self, peak: Size) -> Sighting? {
   @sightings.first_where(sighting => sighting.index == peak)
 }
 
+pub fn Panorama.obstruction_of(self, peak: Size?) -> Obstruction? {
+  if @sighting_of(try peak)?.status is some(:hidden(found)) { found } else { none }
+}
+
 fn obstacles_around(map: Survey, stand: Spot) -> List<Obstacle> {
   lines = List.filled_by(map.lines.size, i => Obstacle {
     cause: :line(i),

@@ -5,8 +5,7 @@ fn from_terrace(map: Survey) -> Panorama { Panorama.new(map, map.viewpoints[0]) 
 fn Panorama.names(self) -> Text { @labels.map(label => label.peak.names.visitor).join(", ") }
 
 fn Panorama.obstruction(self, peak: Size) -> Obstruction {
-  some(:hidden(found)) = @sighting_of(peak)?.status else panic("it isn't hidden")
-  found
+  @obstruction_of(peak) else panic("it isn't hidden")
 }
 
 test "labels run from left to right across north, and stop at the edges" {

@@ -4,6 +4,7 @@ import ./app { App }
 import ./chart { Chart, Place, place_of }
 import ./measures
 import ./paint
+import ./panorama { Panorama }
 import ./space
 import ./survey { Survey }
 
@@ -47,14 +48,21 @@ fn Dots.draw(self, edit frame: Frame) {
   }
 }
 
-pub fn draw(edit frame: Frame, app: App, map: Survey) {
+pub fn draw(edit frame: Frame, app: App, map: Survey, view: Panorama) {
   if frame.columns == 0 or frame.rows == 0 { return }
 
   chart = app.chart
   var dots = Dots { columns: frame.columns, rows: frame.rows }
-  add_view_edges(edit dots, chart, map.viewpoints[app.standing])
+  add_view_edges(edit dots, chart, view.viewpoint)
+  cut = add_line_of_sight(edit dots, chart, view, app.selected_peak())
+  blamed = view.obstruction_of(app.selected_peak())?.cause
   for index, line in map.lines {
-    color = line_color(app, index, line.kind)
+    color = if blamed == :line(index) {
+      paint.obstruction_color
+    } else {
+      line_color(app, index, line.kind)
+    }
+
     for i in 1..line.points.size {
       dots.line(
         chart.position(place_of(line.points[i - 1])),
@@ -83,11 +91,12 @@ pub fn draw(edit frame: Frame, app: App, map: Survey) {
   }
 
   for peak in map.peaks { mark(edit frame, chart, place_of(peak.spot), "▲", :usual) }
+  if cut is some(place) { mark(edit frame, chart, place, "×", paint.obstruction_color) }
   for viewpoint in map.viewpoints {
     mark(edit frame, chart, place_of(viewpoint.spot), "o", :cyan)
   }
 
-  mark(edit frame, chart, place_of(map.viewpoints[app.standing].spot), "@", :cyan)
+  mark(edit frame, chart, place_of(view.viewpoint.spot), "@", :cyan)
 }
 
 fn line_color(app: App, index: Size, kind: survey.Kind) -> Color {
@@ -110,6 +119,15 @@ fn add_view_edges(edit dots: Dots, chart: Chart, viewpoint: survey.Viewpoint) {
       view_edge_color,
     )
   }
+}
+
+// It stops at the obstruction, if there is one, and returns that place.
+fn add_line_of_sight(edit dots: Dots, chart: Chart, view: Panorama, peak: Size?) -> Place? {
+  sighting = try view.sighting_of(try peak)
+  (stand, summit) = (place_of(view.viewpoint.spot), place_of(sighting.peak.spot))
+  cut = view.obstruction_of(peak).map(found => stand.toward(summit, found.fraction()))
+  dots.line(chart.position(stand), chart.position(cut else summit), :cyan)
+  cut
 }
 
 fn mark(edit frame: Frame, chart: Chart, place: Place, glyph: Str, color: Color) {

@@ -3,7 +3,7 @@ import extra/tui { Color, Frame, Style }
 import ./compass { Arc }
 import ./measures
 import ./paint
-import ./panorama { Panorama, Sighting }
+import ./panorama { Cause, Panorama, Sighting }
 import ./scenery { Band }
 import ./survey { Survey }
 
@@ -39,19 +39,39 @@ pub fn draw(edit frame: Frame, map: Survey, view: Panorama, selected: Size?) {
   if frame.columns == 0 or frame.rows < 3 { return }
 
   scale = Scale.new(view, frame.rows - 1)
+  blamed = view.obstruction_of(selected)?.cause
   for column in 0..frame.columns {
     bands = scenery.strip(map, view, (F64(column) + 0.5) / F64(frame.columns))
     draw_strip(edit frame, column, bands.map(band => Layer {
       top: scale.height(band.top),
-      color: color_of(band),
+      color: color_of(band, blamed),
     }))
   }
 
   draw_labels(edit frame, view, scale, selected)
+  if selected is some(peak)
+      and view.sighting_of(peak) is some(sighting)
+      and sighting.status is :hidden(_) {
+    mark_hidden(edit frame, view, scale, sighting)
+  }
+
   draw_compass(edit frame, view.viewpoint.arc)
 }
 
-fn color_of(band: Band) -> Color {
+// Shows where the summit would be. It gets no name, so that it can't be taken for a label.
+fn mark_hidden(edit frame: Frame, view: Panorama, scale: Scale, sighting: Sighting) {
+  column = scenery.column_of(view, sighting.offset, frame.columns)
+  row = scale.row(scenery.elevation(sighting.offset))
+  style = Style { ..visitor_style, background: paint.obstruction_color }
+  if column < frame.columns / 2 {
+    frame.put(column, row, "× hidden", style)
+  } else {
+    frame.put(column - "hidden ".size, row, "hidden ×", style)
+  }
+}
+
+fn color_of(band: Band, blamed: Cause?) -> Color {
+  if blamed == band.cause { return paint.obstruction_color }
   (red, green, blue) = band.color()
   :rgb(red, green, blue)
 }

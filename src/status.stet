@@ -1,7 +1,7 @@
 // Says in words what's under the cursor.
 import ./app { App, Item }
 import ./measures { meters, rough_length }
-import ./panorama { Panorama }
+import ./panorama { Cause, Panorama }
 import ./space { Offset }
 import ./survey { Survey }
 
@@ -18,7 +18,7 @@ pub fn describe(map: Survey, view: Panorama, item: Item) -> (Text, Text) {
   match item {
     :peak(index) => {
       peak = map.peaks[index]
-      ("▲ {peak.names.both()}, {meters(peak.spot.height)} m", visibility(view, index))
+      ("▲ {peak.names.both()}, {meters(peak.spot.height)} m", visibility(map, view, index))
     }
     :viewpoint(index) => {
       viewpoint = map.viewpoints[index]
@@ -35,11 +35,22 @@ pub fn describe(map: Survey, view: Panorama, item: Item) -> (Text, Text) {
   }
 }
 
-fn visibility(view: Panorama, peak: Size) -> Text {
+fn visibility(map: Survey, view: Panorama, peak: Size) -> Text {
   sighting = view.sighting_of(peak) else return "The viewpoint is right on it."
   match sighting.status {
     :visible => "Visible from {view.viewpoint.name}."
     :out_of_view => "Outside this view. Turn with , and ."
-    :hidden(_) => "Hidden."
+    :hidden(found) => {
+      away = rough_length(found.fraction() * sighting.offset.distance())
+      rise = rough_length(found.rise(sighting.offset))
+      "Hidden by {cause_name(map, found.cause)}, {away} away and {rise} too high. b shows where."
+    }
+  }
+}
+
+fn cause_name(map: Survey, cause: Cause) -> Text {
+  match cause {
+    :line(i) => map.lines[i].name
+    :peak(i) => map.peaks[i].names.both()
   }
 }

@@ -21,7 +21,7 @@ pub fn show(edit app: App) {
   if app.mode is :browsing and ui.is_pressed(:char('q')) { ui.quit() }
 
   map = app.preview()
-  view = Panorama.new(map, map.viewpoints[app.standing])
+  view = app.panorama()
   heading(view)
   if app.layout is not :map {
     ui.canvas(
@@ -47,7 +47,7 @@ fn map_and_legend(edit app: App, map: Survey, view: Panorama) {
       width: :fill,
       () => ui.with_size((columns, rows) => {
         app.resize_map(columns, rows)
-        ui.canvas((edit frame) => plan.draw(edit frame, app, map))
+        ui.canvas((edit frame) => plan.draw(edit frame, app, map, view))
       }),
     )
 

@@ -48,3 +48,20 @@ test "z gives the whole screen to the skyline, and then to the map" {
   expect not after("z").screen.contains("Map") and not after("zz").screen.contains("█")
   expect after("zzz").screen == after("").screen
 }
+
+test "a hidden summit's obstruction is named, marked and found on the map" {
+  behind_ridge = after(back_tab).screen
+  expect behind_ridge.contains("Hidden by Deurali ridge, 1.9 km away and 71 m too high.")
+  expect behind_ridge.contains("hidden ×")
+
+  behind_roof = after("\tb")
+  expect behind_roof.screen.contains("Hidden by Kitchen roof, 30 m away and 0.6 m too high.")
+  expect behind_roof.screen.contains("× hidden")
+    and behind_roof.screen.contains("Map · 30 m at 306.2°")
+  expect behind_roof.app.chart.cell_width() <= 200
+}
+
+test "a visible summit has no obstruction to show" {
+  screen = after("\t\tb").screen
+  expect screen.contains("Select a hidden summit") and not screen.contains("× hidden")
+}
