@@ -17,7 +17,7 @@ pub table Surface | sunny: Rgb      | shaded: Rgb {
 }
 
 // `top` is in degrees above level. A band reaches down to the top of the one before it.
-pub data Band { cause: Cause, surface: Surface, is_sunny: Bool, top: F64, is_crest: Bool = true }
+pub data Band { cause: Cause, surface: Surface, is_sunny: Bool, top: F64 }
 
 pub fn Band.color(self) -> Rgb {
   if @is_sunny { @surface.sunny } else { @surface.shaded }
@@ -41,7 +41,7 @@ pub fn strip(map: Survey, view: Panorama, fraction: F64) -> List<Band> {
     if band.surface is :roof or top <= snow_from {
       bands.push(band)
     } else {
-      if snow_from > covered { bands.push(Band { ..band, top: snow_from, is_crest: false }) }
+      if snow_from > covered { bands.push(Band { ..band, top: snow_from }) }
       bands.push(Band { ..band, surface: :snow })
     }
 

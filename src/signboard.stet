@@ -1,0 +1,158 @@
+// The signboard, as an SVG that a sign maker can print at any size.
+import markup
+import unicode
+import ./measures
+import ./panorama { Panorama }
+import ./scenery { Band }
+import ./space
+import ./spread { spread }
+import ./survey { Peak, Survey }
+
+const margin = 60
+const least_picture_width = 1600
+const title_size = 56
+const subtitle_size = 26
+const name_size = 26
+
+// Labels take turns between two tiers, and a leader passes between the labels below it.
+const tier_tops = [270, 175]
+const label_height = 92
+const picture_top = 400
+
+// The sky above the highest summit.
+const headroom = 40
+
+data Picture { width: Size, height: Int, low: F64, units_per_degree: F64 }
+
+// Heights are stretched to at most twice their true scale, as on most panorama boards.
+fn Picture.new(view: Panorama, width: Size) -> Picture {
+  (low, high) = scenery.extent(view)
+  units_per_degree =
+    min(2.0 * F64(width) / F64(view.viewpoint.arc.width), 0.3 * F64(width) / (high - low))
+  Picture {
+    width,
+    height: space.rounded((high - low) * units_per_degree) + headroom,
+    low,
+    units_per_degree,
+  }
+}
+
+fn Picture.bottom(self) -> Int { picture_top + @height }
+
+// What's above or below the picture is cut off.
+fn Picture.y(self, elevation: F64) -> F64 {
+  F64(@bottom()) - ((elevation - @low) * @units_per_degree).clamp(0.0, F64(@height))
+}
+
+// The board grows wider to hold every name in full.
+pub fn svg(map: Survey, view: Panorama) -> Text {
+  subtitle = "{view.viewpoint.name} · {measures.meters(view.viewpoint.spot.height)} m"
+  pitch = (view.labels.map(label => label_width(label.peak)).max() else 0) / 2 + 12
+  heading_width = max(text_width(map.title, title_size), text_width(subtitle, subtitle_size))
+  picture =
+    Picture.new(view, max(least_picture_width, max(heading_width, (view.labels.size + 1) * pitch)))
+  (width, height) = (picture.width + 2 * margin, picture.bottom() + 90)
+  board: Html = """
+    <svg xmlns="http://www.w3.org/2000/svg" viewBox="0 0 {width} {height}" text-anchor="middle"
+      font-family="'Noto Sans', 'Noto Sans Devanagari', sans-serif" fill="#33261a">
+    <rect width="{width}" height="{height}" fill="#fbf4e4" stroke="#7a2e1d" stroke-width="36"/>
+    <text x="{width / 2}" y="98" font-size="{title_size}" font-weight="bold" fill="#7a2e1d">{map.title}</text>
+    <text x="{width / 2}" y="142" font-size="{subtitle_size}">{subtitle}</text>
+    <rect x="{margin}" y="{picture_top}" width="{picture.width}" height="{picture.height}" fill="#8fbfe6"/>
+    {land(map, view, picture)}{compass_scale(view, picture)}{labels(view, picture, pitch)}</svg>
+
+    """
+  board.xml()
+}
+
+// The font is the sign maker's, so this can only be a generous guess.
+fn text_width(text: Str, size: Int) -> Int {
+  tenths = text.char_list().sum(
+    char => unicode.char_width(char)
+      * if unicode.is_upper(char) or char is 'm' | 'w' { 10 } else { 7 }
+  )
+  tenths * size / 10
+}
+
+fn height_text(peak: Peak) -> Text { "{measures.meters(peak.spot.height)} m" }
+
+fn label_width(peak: Peak) -> Int {
+  names = max(text_width(peak.names.local, name_size), text_width(peak.names.visitor, name_size))
+  max(names, text_width(height_text(peak), name_size))
+}
+
+fn labels(view: Panorama, picture: Picture, pitch: Size) -> List<Html> {
+  summits = scenery.label_columns(view, picture.width)
+  centers = spread(summits, pitch, picture.width)
+  List.filled_by(view.labels.size, i => {
+    (peak, x, top) = (view.labels[i].peak, margin + centers[i], tier_tops[i % 2])
+    summit_x = margin + summits[i]
+    summit_y = space.rounded(picture.y(scenery.elevation(view.labels[i].offset)))
+    group: Html = """
+      <g class="summit">
+      <text x="{x}" y="{top + 26}" font-size="{name_size}" font-weight="bold" fill="#7a2e1d">{peak.names.local}</text>
+      <text x="{x}" y="{top + 58}" font-size="{name_size}">{peak.names.visitor}</text>
+      <text x="{x}" y="{top + 84}" font-size="19">{height_text(peak)}</text>
+      <polyline points="{x},{top + label_height} {x},{picture_top - 32} {summit_x},{picture_top} {summit_x},{summit_y}" fill="none" stroke="#33261a" stroke-width="1.5"/>
+      <circle cx="{summit_x}" cy="{summit_y}" r="4" fill="#7a2e1d"/>
+      </g>
+
+      """
+    group
+  })
+}
+
+fn compass_scale(view: Panorama, picture: Picture) -> List<Html> {
+  (arc, y) = (view.viewpoint.arc, picture.bottom())
+  step = if arc.width <= 60 { 5 } else { 15 }
+  var marks = List<Html>()
+  for degrees in arc.left()..=arc.left() + arc.width {
+    if degrees % step != 0 { continue }
+    x = margin + (degrees - arc.left()) * picture.width / arc.width
+    marks.push("""
+      <rect x="{x - 1}" y="{y}" width="2" height="12"/>
+      <text x="{x}" y="{y + 42}" font-size="{if degrees % 45 == 0 { 28 } else { 18 }}">{measures.compass_mark(degrees)}</text>
+
+      """)
+  }
+
+  marks
+}
+
+// A run of strips in which the same band shows. It has a top and a bottom for each.
+data Patch { band: Band, left: Int, edges: List<(F64, F64)> = [] }
+
+fn land(map: Survey, view: Panorama, picture: Picture) -> List<Html> {
+  var shapes = List<Html>(), open = List<Patch>()
+  for x in 0..picture.width {
+    var continued = List<Patch>(), bottom = F64(picture.bottom())
+    for band in scenery.strip(map, view, (F64(x) + 0.5) / F64(picture.width)) {
+      top = picture.y(band.top)
+      if top == bottom { continue }
+
+      found = open.find_where(
+        patch => patch.band.cause == band.cause and patch.band.color() == band.color()
+      )
+      var patch = if found is some(i) { open.remove(i) } else { Patch { band, left: margin + x } }
+      patch.edges.push((top, bottom))
+      continued.push(patch)
+      bottom = top
+    }
+
+    shapes.append(replace(edit open, continued).map(polygon))
+  }
+
+  shapes + open.map(polygon)
+}
+
+// The stroke closes the hairline gaps that would show between neighbors.
+fn polygon(patch: Patch) -> Html {
+  edges = patch.edges + patch.edges.last_items(1)
+  var points = List<Text>()
+  for i, (top, _) in edges { points.push("{patch.left + i},{top.to_fixed(1)}") }
+  for i, (_, bottom) in reverse edges { points.push("{patch.left + i},{bottom.to_fixed(1)}") }
+
+  (red, green, blue) = patch.band.color()
+  color = "#{red.hex(2)}{green.hex(2)}{blue.hex(2)}"
+  "<polygon points=\"{points.join(" ")}\" fill=\"{color}\" stroke=\"{color}\" stroke-linejoin=\"round\"/>\n"
+}
