@@ -2,6 +2,7 @@
 import ./chart { Chart, Place, place_of }
 import ./compass { Arc }
 import ./drawing { Sketch }
+import ./exporting { Export }
 import ./moving { Load }
 import ./panorama { Panorama }
 import ./questions { Question }
@@ -26,6 +27,7 @@ pub data App {
   mode: Mode = :browsing,
   layout: Layout = :both,
   question: Question? = none,
+  export: Export? = none,
   // This is shown until the next key.
   notice: Text = "",
   // Why the map isn't saved. It's shown for as long as that lasts.

@@ -2,11 +2,29 @@
 import extra/term_ui as ui
 import extra/tui { Style }
 import ./app { App }
+import ./exporting { Export }
 import ./form { Form, Mistake }
 import ./questions
 import ./survey { Refusal }
 
-pub fn show_question(edit app: App) {
+pub fn show(edit app: App) {
+  show_question(edit app)
+  if app.export is some(export) and export.stage is :waiting { confirm_export(edit app, export) }
+}
+
+fn confirm_export(edit app: App, export: Export) {
+  ui.dialog("replace", "That file is already there", () => {
+    ui.text("Replace {export.stem}.svg?")
+    if ui.is_pressed(:char('y'), help: "replace") {
+      app.export = Export { ..export, stage: :confirmed }
+    }
+
+    if ui.is_pressed(:char('n'), help: "keep") or ui.is_pressed(:escape) { app.export = none }
+    ui.key_help()
+  })
+}
+
+fn show_question(edit app: App) {
   var question = app.question else return
   title = copy question.form.title
   ui.dialog(title, title, width: :fixed(62), () => {

@@ -13,6 +13,8 @@ pub table Field | label: Str {
   north         | "North (m)"
   bearing       | "Bearing (°)"
   distance      | "Distance (m)"
+  title         | "Title"
+  file          | "File name"
 }
 
 pub data Mistake { field: Field, message: Text }

@@ -44,6 +44,7 @@ fn edit_map(edit app: App, key: Key) -> Bool {
     :char('m') => if app.need_selection() is some(item) { moving.pick_up(edit app, item) }
     :char('n') => ask(edit app, :new_viewpoint)
     :char('d') | :delete => if app.need_selection() is some(item) { app.remove(item) }
+    :char('x') => ask(edit app, :export)
     :char('u') => app.undo()
     :char('U') => app.redo()
     :char('e') | :enter => if app.need_selection() is some(item) { ask(edit app, :revise(item)) }

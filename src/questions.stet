@@ -2,11 +2,12 @@
 import ./app { App, Item }
 import ./chart { Place }
 import ./drawing
+import ./exporting { Export }
 import ./form { Form, Mistake, spot_entries }
 import ./space { Coordinate, Spot }
 import ./survey { Names, Peak, Viewpoint }
 
-pub type Purpose = new_peak | new_viewpoint | new_point | new_line | revise(Item) | go_to
+pub type Purpose = new_peak | new_viewpoint | new_point | new_line | revise(Item) | go_to | export
 pub data Question { purpose: Purpose, form: Form }
 
 pub fn ask(edit app: App, purpose: Purpose) {
@@ -29,6 +30,13 @@ fn form_for(app: App, purpose: Purpose) -> Form {
       Form { title: "Top of the {sketch.kind.name} here", entries }
     }
     :new_line => Form { title: "New {app.sketch().kind.name}", entries: [(:plain_name, "")] }
+    :export => Form {
+      title: "Export the signboard",
+      entries: [
+        (:title, app.map.title),
+        (:file, "{exporting.suggested_stem(app.viewpoint().name)}.svg"),
+      ],
+    }
     :go_to => Form {
       title: "Go out from the viewpoint",
       entries: [(:bearing, ""), (:distance, "")],
@@ -88,6 +96,11 @@ pub fn answer(edit app: App, question: Question) {
     :revise(item) => {
       app.change(revisions(app, item, filled))
       app.select(item)
+    }
+    :export => {
+      export = Export { stem: filled.name(:file).trim_suffix(".svg") }
+      app.change([:set_title(filled.name(:title))])
+      app.export = export
     }
     :go_to => app.put_cursor(destination(app.viewpoint().spot, filled))
   }

@@ -37,7 +37,7 @@ pub fn show(edit app: App) {
   }
 
   ui.label(keys.hint(app), style: Style { color: :cyan, reverse: app.mode is not :browsing })
-  dialogs.show_question(edit app)
+  dialogs.show(edit app)
 }
 
 fn map_and_legend(edit app: App, map: Survey, view: Panorama) {

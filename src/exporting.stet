@@ -1,0 +1,43 @@
+// Writes the signboard to a file in the working folder.
+import io
+import unicode
+import ./app { App }
+import ./signboard
+
+// If a requested file is already there, the export waits until the user confirms it.
+pub type Stage = requested | waiting | confirmed
+
+// `stem` is the file's name without ".svg".
+pub data Export { stem: Text, stage: Stage = :requested }
+
+pub fn suggested_stem(viewpoint: Str) -> Text {
+  "board-" + unicode.lower(viewpoint).replace(" ", "-").replace("/", "-")
+}
+
+// Does the export that the user has asked for, if there is one.
+pub fn carry_out(edit app: App, map_path: Path) {
+  if app.export?.stage is none | some(:waiting) { return }
+
+  export = app.export.take() else return
+  write(app, export, map_path) catch e {
+    if e.reason is :exists {
+      app.export = Export { ..export, stage: :waiting }
+      return
+    }
+
+    return app.say("Not exported: {e}")
+  }
+
+  summits = app.panorama().labels.size.with_noun("summit", "summits")
+  app.say("Wrote {export.stem}.svg, with {summits}.")
+}
+
+fn write(app: App, export: Export, map_path: Path) {
+  claim if export.stage is not :confirmed { io.save never called }
+
+  path: Path = "./{export.stem}.svg"
+  if io.is_same_file(path, map_path) { fail io.error(path, :busy) }
+
+  board = signboard.svg(app.map, app.panorama())
+  if export.stage is :confirmed { io.save(path, board) } else { io.save_new(path, board) }
+}
