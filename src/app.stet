@@ -28,6 +28,7 @@ pub data App {
   layout: Layout = :both,
   question: Question? = none,
   export: Export? = none,
+  shows_help: Bool = false,
   // This is shown until the next key.
   notice: Text = "",
   // Why the map isn't saved. It's shown for as long as that lasts.

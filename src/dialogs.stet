@@ -4,12 +4,23 @@ import extra/tui { Style }
 import ./app { App }
 import ./exporting { Export }
 import ./form { Form, Mistake }
+import ./keys
 import ./questions
 import ./survey { Refusal }
 
 pub fn show(edit app: App) {
   show_question(edit app)
+  if app.shows_help { show_help(edit app) }
   if app.export is some(export) and export.stage is :waiting { confirm_export(edit app, export) }
+}
+
+fn show_help(edit app: App) {
+  ui.dialog("help", "Keys (Esc closes this)", width: :fixed(76), () => {
+    for line in keys.help.lines() { ui.label(line) }
+    for key in [tui.Key.escape, :enter, :char('?'), :char('q')] {
+      if ui.is_pressed(key) { app.shows_help = false }
+    }
+  })
 }
 
 fn confirm_export(edit app: App, export: Export) {

@@ -5,6 +5,27 @@ import ./drawing
 import ./moving
 import ./questions { ask }
 
+pub const help = """
+  LOOK                                 MAP
+  v      next viewpoint                arrows, hjkl  move the cursor
+  w      walk the viewpoint                          (Shift: 5 steps)
+  , .    turn left, right              + -    zoom in, out
+  < >    narrower, wider               f      fit the whole map
+  Tab    next summit (Shift: back)     c      go to the viewpoint
+  b      show what blocks it           g      go by bearing, distance
+  z      big skyline, big map, both    Space  next thing in this cell
+
+  ADD AT THE CURSOR                    CHANGE WHAT'S SELECTED
+  p      peak                          e      edit names and numbers
+  r      ridge                         m      move
+  o      roof                          d      remove
+  n      viewpoint                     u U    undo, redo
+
+  x      export the signboard          q      quit (the map saves itself)
+
+  ▲ peak   @ you   o other viewpoint   × line of sight is cut
+  """
+
 // Returns false if the key means nothing now.
 pub fn press(edit app: App, key: Key, has_shift: Bool) -> Bool {
   app.notice.clear()
@@ -17,7 +38,7 @@ pub fn press(edit app: App, key: Key, has_shift: Bool) -> Bool {
 
 pub fn hint(app: App) -> Text {
   match app.mode {
-    :browsing => "v viewpoint  Tab summit  p peak  r ridge  o roof  q quit"
+    :browsing => "? help  v view  w walk  Tab summit  p peak  r ridge  o roof  x export  q quit"
     :carrying(_) => `Moving: arrows  [ ] down/up 1 m  { } 10 m  + - zoom  Enter keep  Esc cancel`
     :drawing(sketch) => "New {sketch.kind.name}, {sketch.points.size.with_noun("point", "points")}: Space add  Backspace take back  Enter finish  Esc cancel"
   }
@@ -95,6 +116,7 @@ fn steer(edit app: App, key: Key, has_shift: Bool) -> Bool {
     :char('+' | '=') => app.chart.zoom_out(-1)
     :char('-') => app.chart.zoom_out(1)
     :char('f') => app.show_whole_map()
+    :char('?') => app.shows_help = true
     :char('z') => app.next_layout()
     :char(',') => app.turn(-5)
     :char('.') => app.turn(5)

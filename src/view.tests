@@ -65,3 +65,12 @@ test "a visible summit has no obstruction to show" {
   screen = after("\t\tb").screen
   expect screen.contains("Select a hidden summit") and not screen.contains("× hidden")
 }
+
+test "the help and the hints fit on an ordinary terminal" {
+  var reader = Driver.new(sample.ghorepani(), (80, 24))
+  expect reader.screen.contains("q quit")
+  reader.press("?")
+  expect reader.screen.contains("saves itself)") and reader.screen.contains("sight is cut")
+  reader.press("q")
+  expect not reader.screen.contains("LOOK") and not reader.session.has_quit()
+}
