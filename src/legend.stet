@@ -32,10 +32,15 @@ fn draw_row(edit frame: Frame, row: Int, sighting: Sighting, number: Int, is_sel
   style = Style { ..look, reverse: is_selected }
   start = "{mark.pad_start(3)} {measures.bearing(sighting.offset).pad_start(6)}"
   frame.put(0, row, start.pad_end(frame.columns), style)
-  room = frame.columns - names_column - note.size - 1
+
+  // A height gives way to long names, but the reason why a summit can't be seen doesn't.
+  full = frame.columns - names_column
+  has_note = sighting.status is not :visible
+    or tui.display_width(sighting.peak.names.both()) + note.size < full
+  room = if has_note { full - note.size - 1 } else { full }
   if room < 5 { return }
 
-  frame.put(frame.columns - note.size, row, note, style)
+  if has_note { frame.put(frame.columns - note.size, row, note, style) }
   paint.put_name(edit frame, names_column, row, fitted(sighting.peak.names, room), style)
 }
 

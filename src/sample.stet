@@ -69,7 +69,7 @@ const lines: List<Line> = [
     at(800, 8200, 3400),
     at(4500, 9500, 4000),
     at(7500, 9000, 3900),
-    at(9000, 6000, 3300),
+    at(9000, 6000, 2900),
   ]),
   ridge("Deurali ridge", [
     at(500, 1900, 2780),

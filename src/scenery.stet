@@ -8,11 +8,13 @@ const snow_line = 5300 * meter
 
 pub type Rgb = (u8, u8, u8)
 
+// These are near colors of the 256-color palette, so that they stay apart on an older terminal.
 pub table Surface | sunny: Rgb      | shaded: Rgb {
-  roof            | (176, 124, 74)  | (140, 94, 56)
-  forest          | (52, 104, 62)   | (42, 90, 56)
-  hill            | (92, 138, 116)  | (80, 124, 108)
-  rock            | (136, 148, 170) | (120, 132, 158)
+  roof            | (190, 130, 86)  | (166, 102, 80)
+  forest          | (30, 118, 44)   | (24, 98, 42)
+  hill            | (92, 140, 100)  | (78, 124, 92)
+  far_hill        | (108, 144, 146) | (96, 130, 138)
+  rock            | (144, 158, 180) | (126, 138, 166)
   snow            | (252, 252, 255) | (204, 216, 238)
 }
 
@@ -41,7 +43,7 @@ pub fn strip(map: Survey, view: Panorama, fraction: F64) -> List<Band> {
     if band.surface is :roof or top <= snow_from {
       bands.push(band)
     } else {
-      if snow_from > covered { bands.push(Band { ..band, top: snow_from }) }
+      if snow_from > covered { bands.push(Band { ..band, surface: :rock, top: snow_from }) }
       bands.push(Band { ..band, surface: :snow })
     }
 
@@ -80,7 +82,7 @@ fn mix(from: Int, to: Int, along: F64) -> F64 { F64(from) + along * (F64(to) - F
 fn surface(map: Survey, hit: Hit) -> Surface {
   if hit.cause is :line(i) and map.lines[i].kind is :roof { return :roof }
   if hit.distance < F64(4 * kilometer) { return :forest }
-  if hit.distance < F64(14 * kilometer) { :hill } else { :rock }
+  if hit.distance < F64(14 * kilometer) { :hill } else { :far_hill }
 }
 
 // This keeps the snow line from looking ruled.
