@@ -28,3 +28,7 @@ test "Esc drops the sketch" {
   app = after("\tr\t {escape}").app
   expect app.mode is :browsing and app.map == sample.ghorepani()
 }
+
+test "a roof that starts on the viewpoint says why it hides everything" {
+  expect after("o+4\rJ \r\rLodge\r\t").screen.contains("the viewpoint is right under Lodge")
+}

@@ -67,9 +67,10 @@ fn hits(view: Panorama, bearing: F64) -> List<Hit> {
       distance = east * mix(a.east, b.east, along) + north * mix(a.north, b.north, along)
       up = mix(a.up, b.up, along)
       falls_to_right = (a_side < b_side) == (a.up > b.up)
-      if distance >= 0.0 {
-        found.push(Hit { cause: obstacle.cause, distance, up, falls_to_right })
-      }
+
+      // Rounding can put a crest that's right overhead a hair behind the eye.
+      if distance < -0.001 { continue }
+      found.push(Hit { cause: obstacle.cause, distance: max(distance, 0.0), up, falls_to_right })
     }
   }
 

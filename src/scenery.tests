@@ -46,3 +46,11 @@ test "the picture and the labels agree on what's hidden" (seed: u64) {
     expect is_covered == (sighting.status is :hidden(_))
   }
 }
+
+test "a roof right overhead fills the picture" {
+  map = survey_of([add_line(:roof, "Porch", [at(-3, -7, 2003), at(6, 14, 2003)])])
+  view = Panorama.new(map, map.viewpoints[0])
+  for percent in 0..100 {
+    expect strip(map, view, F64(percent) / 100.0).any(band => band.top > 89.0)
+  }
+}

@@ -40,6 +40,8 @@ fn visibility(map: Survey, view: Panorama, peak: Size) -> Text {
   match sighting.status {
     :visible => "Visible from {view.viewpoint.name}."
     :out_of_view => "Outside this view. Turn with , and ."
+    :hidden(found) if found.at.reach == 0 =>
+      "Hidden: the viewpoint is right under {cause_name(map, found.cause)}. w walks away."
     :hidden(found) => {
       away = rough_length(found.fraction() * sighting.offset.distance())
       rise = rough_length(found.rise(sighting.offset))
