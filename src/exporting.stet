@@ -10,6 +10,8 @@ pub type Stage = requested | waiting | confirmed
 // `stem` is the file's name without ".svg".
 pub data Export { stem: Text, stage: Stage = :requested }
 
+data IsTheMap {}
+
 pub fn suggested_stem(viewpoint: Str) -> Text {
   "board-" + unicode.lower(viewpoint).replace(" ", "-").replace("/", "-")
 }
@@ -20,12 +22,16 @@ pub fn carry_out(edit app: App, map_path: Path) {
 
   export = app.export.take() else return
   write(app, export, map_path) catch e {
-    if e.reason is :exists {
-      app.export = Export { ..export, stage: :waiting }
-      return
+    match e {
+      io.Error(problem) if problem.reason is :exists => app.export = Export {
+        ..export,
+        stage: :waiting,
+      }
+      io.Error(problem) => app.say("Not exported: {problem}")
+      IsTheMap(_) => app.say("Not exported: that's the map's own file.")
     }
 
-    return app.say("Not exported: {e}")
+    return
   }
 
   summits = app.panorama().labels.size.with_noun("summit", "summits")
@@ -36,7 +42,7 @@ fn write(app: App, export: Export, map_path: Path) {
   claim if export.stage is not :confirmed { io.save never called }
 
   path: Path = "./{export.stem}.svg"
-  if io.is_same_file(path, map_path) { fail io.error(path, :busy) }
+  if io.is_same_file(path, map_path) { fail IsTheMap {} }
 
   board = signboard.svg(app.map, app.panorama())
   if export.stage is :confirmed { io.save(path, board) } else { io.save_new(path, board) }

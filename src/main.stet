@@ -33,9 +33,12 @@ data State { app: App, file: MapFile }
 fn open(path: Path, is_empty: Bool) -> State {
   (file, map) = storage.open(path, if is_empty { sample.empty() } else { sample.ghorepani() })
   var app = App.new(map)
-  if not file.exists() and is_empty { questions.ask_for_first_viewpoint(edit app) }
-  if not file.exists() and not is_empty {
-    app.say("This is a sample. Start with --empty for a map of your own.")
+  match (file.exists(), is_empty) {
+    (false, true) => questions.ask_for_first_viewpoint(edit app)
+    (false, false) =>
+      app.say("This is a sample. For your own map, run with a new file's name and --empty.")
+    (true, true) => app.say("This file already has a map. For an empty one, name a new file.")
+    (true, false) => {}
   }
 
   State { app, file }

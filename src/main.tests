@@ -82,3 +82,9 @@ test "an empty map begins by asking how high the terrace is"
   map = open("ours.json", false).app.map
   expect map.peaks.is_empty() and map.viewpoints[0].spot.height == 344_000
 }
+
+test "--empty doesn't clear a map that's already there" {
+  io.save("lodge.json", storage.to_json(sample.ghorepani()))
+  app = open("lodge.json", true).app
+  expect app.map == sample.ghorepani() and app.notice.contains("already has a map")
+}
