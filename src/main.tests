@@ -1,6 +1,7 @@
 // These tests run the real main on a fake terminal. Time is simulated, so waiting takes no time.
 import sockets { FakeSignals }
 import system { FakeDisk, FakeEnv, FakeLog, FakeStdin, FakeStdout }
+import tasks
 import unix { FakeTerminal }
 
 with Env = FakeEnv.new(),
@@ -87,4 +88,21 @@ test "--empty doesn't clear a map that's already there" {
   io.save("lodge.json", storage.to_json(sample.ghorepani()))
   app = open("lodge.json", true).app
   expect app.map == sample.ghorepani() and app.notice.contains("already has a map")
+}
+
+test "if someone else writes the file meanwhile, both versions are kept" {
+  run_as_written()
+  Stdin.after(2s, ".")
+  Stdin.after(4s, "q")
+  _ = tasks.map_index(2, i => if i == 0 {
+    expect main() == 1
+  } else {
+    _ = tasks.sleep(1s)
+    io.save("lodge.json", "theirs")
+  })
+
+  expect io.read_text("lodge.json") == "theirs"
+  [kept] =
+    io.list_names(".").filter(name => name.starts_with("unsaved-")) else panic("no copy was kept")
+  expect open("./{kept}", false).app.viewpoint().arc.facing == 10
 }

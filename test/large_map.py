@@ -1,0 +1,93 @@
+#!/usr/bin/env python3
+"""Exports a large map from the built program, and checks the board against plain trigonometry."""
+import fcntl, json, math, os, pty, random, select, struct, subprocess, termios
+import xml.etree.ElementTree as xml
+
+EYE = 3001.6
+EARTH_RADIUS = 6_371_000 * 7 / 6
+SVG = "{http://www.w3.org/2000/svg}"
+rng = random.Random(1)
+
+
+def somewhere(bearing, near, far, low, high):
+    distance, angle = rng.uniform(near, far), math.radians(bearing)
+    return round(distance * math.sin(angle)), round(distance * math.cos(angle)), rng.randint(low, high)
+
+
+def saved(spot):
+    return dict(zip(["east_cm", "north_cm", "height_cm"], (100 * meters for meters in spot)))
+
+
+def polar(spot):
+    """Returns the bearing in radians, the distance and the height above the eye."""
+    distance = math.hypot(spot[0], spot[1])
+    return math.atan2(spot[0], spot[1]), distance, spot[2] - EYE - distance**2 / (2 * EARTH_RADIUS)
+
+
+def ridge_hides(a, b, summit):
+    a_side, b_side = (end[1] * math.sin(end[0] - summit[0]) for end in (a, b))
+    if a_side * b_side > 0:
+        return False
+    a_depth, b_depth = (end[1] * math.cos(end[0] - summit[0]) for end in (a, b))
+    along = a_side / (a_side - b_side)
+    depth, up = a_depth + along * (b_depth - a_depth), a[2] + along * (b[2] - a[2])
+    return 0 < depth < summit[1] and up / depth >= summit[2] / summit[1]
+
+
+def peak_hides(peak, summit):
+    turn = summit[0] - peak[0]
+    depth, up = peak[1] / math.cos(turn), peak[2] - abs(peak[1] * math.tan(turn))
+    return 0 < depth < summit[1] and up / depth >= summit[2] / summit[1]
+
+
+def type_into_program(keys):
+    ours, theirs = pty.openpty()
+    fcntl.ioctl(theirs, termios.TIOCSWINSZ, struct.pack("4H", 50, 200, 0, 0))
+    program = subprocess.Popen([os.environ["PROGRAM"], "large.json"], stdin=theirs, stdout=theirs)
+    try:
+        screen = b""
+        for _ in range(6000):
+            if select.select([ours], [], [], 0.01)[0]:
+                screen += os.read(ours, 1 << 16)
+            if keys and b"visible" in screen:
+                keys = keys[os.write(ours, keys):]
+            if program.poll() is not None:
+                break
+        assert program.returncode == 0, screen[-500:]
+    finally:
+        program.kill()
+
+
+peaks = [somewhere(rng.uniform(0, 360), 15_000, 90_000, 4000, 8800) for _ in range(1000)]
+ridges = [
+    [somewhere(start + 2 * i, 8000, 40_000, 3000, 4500) for i in range(6)]
+    for start in (rng.uniform(0, 360) for _ in range(200))
+]
+with open("large.json", "w") as file:
+    json.dump({
+        "title": "Large",
+        "viewpoints": [{"name": "Top", "spot": saved((0, 0, 3000)), "arc": {"facing": 0, "width": 340}}],
+        "peaks": [
+            {"names": {"local": f"हिमाल {i}", "visitor": f"Peak <{i}>"}, "spot": saved(spot)}
+            for i, spot in enumerate(peaks)
+        ],
+        "lines": [{"kind": "ridge", "name": "R", "points": list(map(saved, ridge))} for ridge in ridges],
+    }, file)
+
+# After this turn of 5°, the view begins at 195°.
+type_into_program(b".x\rq")
+with open("large.json", encoding="utf-8") as file:
+    assert json.load(file)["viewpoints"][0]["arc"]["facing"] == 5
+
+summits = list(map(polar, peaks))
+pieces = [(polar(a), polar(b)) for ridge in ridges for a, b in zip(ridge, ridge[1:])]
+visible = sorted(
+    ((math.degrees(summit[0]) - 195) % 360, i)
+    for i, summit in enumerate(summits)
+    if not any(ridge_hides(a, b, summit) for a, b in pieces)
+    and not any(peak_hides(other, summit) for other in summits)
+)
+expected = [[f"हिमाल {i}", f"Peak <{i}>", f"{peaks[i][2]:,} m"] for turn, i in visible if turn <= 340]
+labels = xml.parse("board-top.svg").findall(f"{SVG}g")
+assert 50 < len(expected) < 900, "the map should have plenty of both visible and hidden peaks"
+assert [[text.text for text in label.findall(f"{SVG}text")] for label in labels] == expected
