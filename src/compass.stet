@@ -59,11 +59,20 @@ fn angle_between(from: Offset, to: Offset) -> F64 {
   if degrees < 0.0 { degrees + 360.0 } else { degrees }
 }
 
-// **North is nowhere special.** In the half turn that follows any edge, `a` comes before `b` just
-// when `b` is to its right.
+spec fn is_in_first_half_turn(edge: Offset, a: Offset) -> Bool {
+  cross(edge, a) > 0 or (cross(edge, a) == 0 and space.dot(edge, a) > 0)
+}
+
+// **North is nowhere special.** The half turn that follows the edge comes first, and within a half
+// turn, `a` comes before `b` just when `b` is to its right.
 pub proof fn order_is_left_to_right(edge: Offset, a: Offset, b: Offset) {
-  require cross(edge, a) > 0, cross(edge, b) > 0
-  claim comes_before(edge, a, b) == (cross(a, b) > 0)
+  require edge.has_bearing(), a.has_bearing(), b.has_bearing()
+  claim comes_before(edge, a, b)
+    == if is_in_first_half_turn(edge, a) == is_in_first_half_turn(edge, b) {
+      cross(a, b) > 0
+    } else {
+      is_in_first_half_turn(edge, a)
+    }
 }
 
 // This is what sorting needs of an order.
