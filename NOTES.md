@@ -12,3 +12,19 @@
 4. Both names stay with their own summit, whatever I move, edit or remove.
 5. A ridge that I drew to a peak stays on that peak.
 6. My map is never lost, or written over by someone else's.
+
+## Other rules
+- Places are in meters east and north of the map's origin, to the centimeter, out to 500 km. Heights are from -500 to 9,000 m. North is the map's, with no allowance for a magnetic compass.
+- A guest's eyes are 1.6 m above the viewpoint's ground. Far things sink with the Earth's curve, less the usual seventh for refraction.
+- There's no ground but what's drawn, so walking the viewpoint keeps its height until it's raised or lowered.
+- A ridge or a roof runs straight from point to point, and is solid all the way down. One that's right over the viewpoint hides everything, and one that's right over a summit hides it.
+- A ridge is joined to a peak, or to another line, where they have exactly the same spot. Two peaks can't be put on one spot. Removing a peak leaves its ridges.
+- Of peaks on exactly the same bearing, the nearer comes first. A peak right at the viewpoint has no bearing, and is only on the map.
+- Each viewpoint has its own direction and width of view, from 10° to 360°. Both edges count as in view.
+- On the terminal's skyline, a summit has both names or, if there's no room, only a pin. The list has them all. The signboard grows wider to hold every name in full, and doesn't name hidden summits at all.
+- The skyline's heights are scaled to fit its summits. The signboard stretches them by at most two. Snow is drawn above about 5,300 m, for looks alone.
+- Numbers can be typed in any script's digits. A comma can only set off thousands.
+- A signboard is written to the working folder, and replaces a file only after `y`.
+- A new map's file is created at its first change. A file that can't be read is left alone, and the program exits with 1.
+- If the map can't be saved, or someone else has changed its file, the screen says so. At exit it's kept in unsaved-NUMBER.json, or printed if that fails too, and the exit code is 1.
+- Undo lasts for one run. A line or a move that isn't finished isn't saved.
