@@ -103,7 +103,7 @@ pub fn Panorama.new(map: Survey, viewpoint: Viewpoint) -> Panorama {
   }
 
   claim result.labels == result.sightings.filter(sighting => sighting.status is :visible)
-  claim has_all(result.sightings, map.peaks, map.peaks.size, viewpoint)
+  claim has_all(result.sightings, map.peaks, viewpoint)
 
   // Nothing is an obstacle unless it's on the map.
   claim every obstacle in result.obstacles {
@@ -158,13 +158,10 @@ fn outline(stand: Spot, peak: Spot) -> List<Offset> {
 
 fn sight_all(peaks: [Peak], viewpoint: Viewpoint, obstacles: [Obstacle]) -> List<Sighting> {
   claim every sighting in result { is_true(sighting, peaks, viewpoint, obstacles) }
-  claim has_all(result, peaks, peaks.size, viewpoint)
+  claim has_all(result, peaks, viewpoint)
 
   var sightings = List<Sighting>()
   for index, peak in peaks {
-    invariant every sighting in sightings { is_true(sighting, peaks, viewpoint, obstacles) }
-    invariant has_all(sightings, peaks, index, viewpoint)
-
     offset = seen_from(viewpoint.spot, peak.spot)
     if not offset.has_bearing() { continue }
     status: Status = if not viewpoint.arc.contains(offset) {
@@ -181,9 +178,9 @@ fn sight_all(peaks: [Peak], viewpoint: Viewpoint, obstacles: [Obstacle]) -> List
   sightings
 }
 
-spec fn has_all(sightings: [Sighting], peaks: [Peak], count: Int, viewpoint: Viewpoint) -> Bool {
+spec fn has_all(sightings: [Sighting], peaks: [Peak], viewpoint: Viewpoint) -> Bool {
   every index in 0..peaks.size {
-    if index < count and seen_from(viewpoint.spot, peaks[index].spot).has_bearing() {
+    if seen_from(viewpoint.spot, peaks[index].spot).has_bearing() {
       any sighting in sightings { sighting.index == index }
     }
   }
@@ -205,6 +202,7 @@ fn in_order(viewpoint: Viewpoint, sightings: [Sighting]) -> List<Sighting> {
       }
     }
   } by {
+    // Bearings go round in a circle, but counting from an edge makes them an order.
     compass.order_is_consistent(edge, a.offset, b.offset, c.offset)
   }
 
@@ -222,12 +220,6 @@ fn nearest_obstruction(obstacles: [Obstacle], summit: Offset) -> Obstruction? {
 
   var nearest: Obstruction? = none
   for done, obstacle in obstacles {
-    invariant if nearest is some(found) {
-      is_real(found, obstacles, summit)
-    } else {
-      is_clear(obstacles[..done], summit)
-    }
-
     for i in 1..obstacle.crest.size {
       invariant if nearest is some(found) {
         is_real(found, obstacles, summit)

@@ -140,6 +140,8 @@ proof fn ends_are_enough(a: Side, b: Side, summit: Side, at: Crossing) {
   }
 
   places = edge_on_places(a.depth, b.depth, summit.depth)
+
+  // The first two places are the crest's own ends.
   prove if end_blocks(a.depth, a_excess, summit.depth) { blocks_side_on(a, b, summit, places[0]) }
   prove if end_blocks(b.depth, b_excess, summit.depth) { blocks_side_on(a, b, summit, places[1]) }
 
