@@ -10,7 +10,7 @@ pub type Rgb = (u8, u8, u8)
 
 // These are near colors of the 256-color palette, so that they stay apart on an older terminal.
 pub table Surface | sunny: Rgb      | shaded: Rgb {
-  roof            | (190, 130, 86)  | (166, 102, 80)
+  roof            | (186, 132, 72)  | (150, 102, 44)
   forest          | (30, 118, 44)   | (24, 98, 42)
   hill            | (92, 140, 100)  | (78, 124, 92)
   far_hill        | (108, 144, 146) | (96, 130, 138)
@@ -26,7 +26,7 @@ pub fn Band.color(self) -> Rgb {
 }
 
 // Where a strip's bearing crosses a crest.
-data Hit { cause: Cause, distance: F64, up: F64, falls_to_right: Bool }
+data Hit { cause: Cause, distance: F64, up: F64, falls_to_right: Bool, is_alpine: Bool }
 
 // Returns what shows at `fraction` of the way across the view, from the bottom up.
 pub fn strip(map: Survey, view: Panorama, fraction: F64) -> List<Band> {
@@ -43,7 +43,7 @@ pub fn strip(map: Survey, view: Panorama, fraction: F64) -> List<Band> {
     if band.surface is :roof or top <= snow_from {
       bands.push(band)
     } else {
-      if snow_from > covered { bands.push(Band { ..band, surface: :rock, top: snow_from }) }
+      if snow_from > covered { bands.push(Band { ..band, top: snow_from }) }
       bands.push(Band { ..band, surface: :snow })
     }
 
@@ -70,7 +70,14 @@ fn hits(view: Panorama, bearing: F64) -> List<Hit> {
 
       // Rounding can put a crest that's right overhead a hair behind the eye.
       if distance < -0.001 { continue }
-      found.push(Hit { cause: obstacle.cause, distance: max(distance, 0.0), up, falls_to_right })
+      is_alpine = obstacle.crest.any(point => point.up > snow_line - view.viewpoint.spot.height)
+      found.push(Hit {
+        cause: obstacle.cause,
+        distance: max(distance, 0.0),
+        up,
+        falls_to_right,
+        is_alpine,
+      })
     }
   }
 
@@ -79,9 +86,10 @@ fn hits(view: Panorama, bearing: F64) -> List<Hit> {
 
 fn mix(from: Int, to: Int, along: F64) -> F64 { F64(from) + along * (F64(to) - F64(from)) }
 
-// Farther land is hazier.
+// A range that reaches the snow is rock all along. Other land is hazier the farther it is.
 fn surface(map: Survey, hit: Hit) -> Surface {
   if hit.cause is :line(i) and map.lines[i].kind is :roof { return :roof }
+  if hit.is_alpine { return :rock }
   if hit.distance < F64(4 * kilometer) { return :forest }
   if hit.distance < F64(14 * kilometer) { :hill } else { :far_hill }
 }
