@@ -145,7 +145,10 @@ fn App.forget_positions(edit self) {
   @standing = min(@standing, @map.viewpoints.size - 1)
 }
 
-pub fn App.next_viewpoint(edit self) { @standing = (@standing + 1) % @map.viewpoints.size }
+pub fn App.next_viewpoint(edit self) {
+  @standing = (@standing + 1) % @map.viewpoints.size
+  if @selected is some(:viewpoint(_)) { @select(:viewpoint(@standing)) }
+}
 
 pub fn App.next_layout(edit self) { @layout = Layout.all[(Int(@layout) + 1) % Layout.all.size] }
 

@@ -18,6 +18,10 @@ test "there's always somewhere to stand" {
   expect after("nRoof\r+5\ru").screen.contains("From Hill")
 }
 
+test "a selected viewpoint follows v, so that e edits the one that's shown" {
+  expect after("cvetop\r").screen.contains("From Hilltop")
+}
+
 const gestures: List<Text> = [
   "\t",
   " ",
