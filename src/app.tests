@@ -58,7 +58,11 @@ const gestures: List<Text> = [
   "co+9\rl \r\rShed\r",
 ]
 
-test "whatever is typed, undo leads back to the start" (choices: List<u8>) {
+// Each gesture draws the whole screen several times, so a run is kept short.
+type Choices = List<u8> where it.size <= 60
+
+test "whatever is typed, undo leads back to the start" (choices: Choices) {
+  set_time_limit(120s)
   var typist = after("")
   for choice in choices { typist.press(gestures[choice % gestures.size]) }
 
