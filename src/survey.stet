@@ -72,6 +72,14 @@ pub fn Survey.has_peak_at(self, spot: Spot) -> Bool { @peaks.any(peak => peak.sp
 
 pub fn Survey.apply(edit self, change: Change) {
   claim if fails { self == old self }
+  claim fails == match change {
+    :add_peak(peak) => is_summit(old @peaks, peak.spot)
+    :move_peak(at, to) => to != (old @peaks)[at].spot and is_summit(old @peaks, to)
+    :move_corner(from, _) => is_summit(old @peaks, from)
+    :remove_corner(line, _) => (old @lines)[line].points.size == 2
+    :remove_viewpoint(_) => (old @viewpoints).size == 1
+    else => false
+  }
 
   // **Names stay with their summit.** This is all that any change does to the peaks.
   claim if succeeds {
@@ -84,16 +92,35 @@ pub fn Survey.apply(edit self, change: Change) {
     }
   }
 
-  // **Ridges stay on their peaks,** and go on hiding things when a peak is removed.
+  // This is all that it does to the ridges and roofs. They go on hiding things when a peak is
+  // removed.
   claim if succeeds {
     match change {
+      :add_line(line) => @lines == old @lines + [line]
+      :remove_line(at) => @lines == (old @lines)[..at] + (old @lines)[at + 1..]
+      :rename_line(at, name) => is_same_except(old @lines, @lines, at)
+        and @lines[at] == Line { ..(old @lines)[at], name }
+      :remove_corner(at, point) =>
+        is_same_except(old @lines, @lines, at) and is_shortened((old @lines)[at], @lines[at], point)
       :move_peak(at, to) => is_carried(old @lines, @lines, (old @peaks)[at].spot, to)
       :move_corner(from, to) => is_carried(old @lines, @lines, from, to)
         and every peak in @peaks { peak.spot != from }
-      :remove_peak(_) | :rename_peak(_, _) => @lines == old @lines
-      else => true
+      else => @lines == old @lines
     }
   }
+
+  // This is all that it does to the viewpoints and the title.
+  claim if succeeds {
+    match change {
+      :add_viewpoint(viewpoint) => @viewpoints == old @viewpoints + [viewpoint]
+      :remove_viewpoint(at) => @viewpoints == (old @viewpoints)[..at] + (old @viewpoints)[at + 1..]
+      :set_viewpoint(at, viewpoint) =>
+        is_same_except(old @viewpoints, @viewpoints, at) and @viewpoints[at] == viewpoint
+      else => @viewpoints == old @viewpoints
+    }
+  }
+
+  claim @title == if change is :set_title(title) { title } else { old @title }
 
   match change {
     :set_title(title) => @title = title
@@ -138,11 +165,32 @@ spec fn is_replaced(before: [Peak], after: [Peak], at: Int, names: Names, spot: 
   }
 }
 
+spec fn is_summit(peaks: [Peak], spot: Spot) -> Bool {
+  any peak in peaks { peak.spot == spot }
+}
+
+spec fn is_same_except<T: Exact>(before: [T], after: [T], at: Int) -> Bool {
+  after.size == before.size
+    and every i in 0..after.size { i == at or identical(after[i], before[i]) }
+}
+
+spec fn is_same_line(before: Line, after: Line) -> Bool {
+  after.kind == before.kind and after.name == before.name
+}
+
+spec fn is_shortened(before: Line, after: Line, point: Int) -> Bool {
+  is_same_line(before, after)
+    and 0 <= point < before.points.size
+    and after.points == before.points[..point] + before.points[point + 1..]
+}
+
 spec fn is_carried(before: [Line], after: [Line], from: Spot, to: Spot) -> Bool {
   after.size == before.size and every i in 0..after.size {
-    after[i].points.size == before[i].points.size and every j in 0..after[i].points.size {
-      after[i].points[j] == if before[i].points[j] == from { to } else { before[i].points[j] }
-    }
+    is_same_line(before[i], after[i])
+      and after[i].points.size == before[i].points.size
+      and every j in 0..after[i].points.size {
+        after[i].points[j] == if before[i].points[j] == from { to } else { before[i].points[j] }
+      }
   }
 }
 
