@@ -18,7 +18,7 @@
 - A guest's eyes are 1.6 m above the viewpoint's ground. Far things sink with the Earth's curve, less the usual seventh for refraction.
 - There's no ground but what's drawn, so walking the viewpoint keeps its height until it's raised or lowered.
 - A ridge or a roof runs straight from point to point, and is solid all the way down. One that's right over the viewpoint hides everything, and one that's right over a summit hides it.
-- A ridge is joined to a peak, or to another line, where they have exactly the same spot. Two peaks can't be put on one spot. Removing a peak leaves its ridges.
+- A ridge is joined to a peak, or to another line, where they have exactly the same spot. Two peaks can't be put on one spot, and a file that has two there is refused, with their names. Removing a peak leaves its ridges.
 - Of peaks on exactly the same bearing, the nearer comes first. A peak right at the viewpoint has no bearing, and is only on the map.
 - Each viewpoint has its own direction and width of view, from 10° to 360°. Both edges count as in view.
 - On the terminal's skyline, a summit has both names or, if there's no room, only a pin. The list has them all. The signboard grows wider to hold every name in full, and doesn't name hidden summits at all.

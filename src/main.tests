@@ -67,6 +67,19 @@ test "a file that isn't a valid map is left alone" {
   expect Log.lines.any(line => line.contains("can't read the map"))
 }
 
+test "a file with two peaks on one spot is left alone, and the message names them" {
+  // This puts Tukuche on Dhaulagiri.
+  twins = storage.to_json(sample.ghorepani())
+    .replace("-1360000", "-2080000")
+    .replace("3820000", "3280000")
+    .replace("692000", "816700")
+  Fs.files["lodge.json"] = copy twins.bytes
+  expect main() == 1 and Fs.files["lodge.json"] == twins.bytes
+  expect Log.lines == [
+    "viewboard: can't read the map: the peaks Dhaulagiri and Tukuche are at exactly the same spot",
+  ]
+}
+
 test "with a full disk it warns, and prints the map at the end" {
   run_as_written()
   Fs.free_bytes = 0

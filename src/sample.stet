@@ -2,7 +2,7 @@
 // where they really are, and the ridges and the roof are sketches.
 import ./compass { Arc }
 import ./space { Spot, meter }
-import ./survey { Line, Names, Peak, Survey, Viewpoint }
+import ./survey { Change, Line, Names, Peak, Survey, Viewpoint }
 
 fn at(east: Int, north: Int, height: Int) -> Spot {
   Spot { east: east * meter, north: north * meter, height: height * meter }
@@ -97,7 +97,13 @@ pub fn ghorepani() -> Survey {
   arc = Arc { facing: 5, width: 140 }
   terrace = Viewpoint { name: "Terrace", spot: at(0, 0, 2874), arc }
   hill = Viewpoint { name: "Hill", spot: at(-1050, -60, 3210), arc }
-  Survey.new("Ghorepani Mountain View", [terrace, hill], peaks, lines)
+  var map = Survey.new("Ghorepani Mountain View", [terrace, hill])
+  changes = peaks.map(each => Change.add_peak(each)) + lines.map(each => Change.add_line(each))
+  for change in changes {
+    map.apply(change) catch _ { panic("the sample's peaks are apart") }
+  }
+
+  map
 }
 
 // The terrace is the map's origin.

@@ -1,7 +1,7 @@
 // The map's file.
 import file_changes { Snapshot }
-import json
-import ./survey { Survey }
+import json { Json }
+import ./survey { Peak, Survey }
 
 // `snapshot` is what the file held when it was last read or written. `saved` is the map then, or
 // none if it may not have reached the disk.
@@ -10,7 +10,7 @@ pub type MapFile { snapshot: Snapshot, saved: Survey? }
 // A missing file gives `fresh`, and isn't created until that's changed.
 pub fn open(path: Path, fresh: Survey) -> (MapFile, Survey) {
   snapshot = file_changes.snapshot(path)
-  map = if snapshot.bytes is some(bytes) { json.decode_saved<Survey>(bytes) } else { fresh }
+  map = if snapshot.bytes is some(bytes) { from_json(bytes) } else { fresh }
   (MapFile { snapshot, saved: map }, map)
 }
 
@@ -36,3 +36,34 @@ pub fn MapFile.save_changes(edit self, path: Path, map: Survey) {
 }
 
 pub fn to_json(map: Survey) -> Text { json.pretty(json.encode(map)) + "\n" }
+
+fn from_json(bytes: [u8]) -> Survey {
+  json.decode_saved<Survey>(bytes) catch e {
+    if find_twins(bytes) is some(twins) { fail twins }
+    fail e
+  }
+}
+
+// Two peaks at one spot. Survey's reader refuses them, but whoever mends the file needs their
+// names.
+pub data Twins { first: Text, second: Text }
+
+pub Twins is Shown {
+  fn text(self) -> LogLine {
+    "the peaks {@first} and {@second} are at exactly the same spot"
+  }
+}
+
+data JustPeaks { peaks: List<Peak> }
+
+JustPeaks is Json
+
+fn find_twins(bytes: [u8]) -> Twins? {
+  peaks = try json.try_decode<JustPeaks>(try bytes.utf8())?.peaks
+  for i, peak in peaks {
+    earlier = peaks[..i].first_where(other => other.spot == peak.spot) else continue
+    return Twins { first: earlier.names.visitor, second: peak.names.visitor }
+  }
+
+  none
+}

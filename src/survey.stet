@@ -34,16 +34,20 @@ pub type Survey {
   pub readonly peaks: List<Peak> = [],
   pub readonly lines: List<Line> = [],
 }
+  // Two peaks at one spot would share their ridges, and the first to leave would take them all.
+  // allow(slow-guard): every redraw also compares each peak with every other.
+  claim are_apart(@peaks)
+
+spec fn are_apart(peaks: [Peak]) -> Bool {
+  every later in 0..peaks.size {
+    every earlier in 0..later { peaks[earlier].spot != peaks[later].spot }
+  }
+}
 
 pub Survey is Json { is_saved = true }
 
-pub fn Survey.new(
-  take title: Name,
-  take viewpoints: Viewpoints,
-  take peaks: List<Peak> = [],
-  take lines: List<Line> = [],
-) -> Survey {
-  Survey { title, viewpoints, peaks, lines }
+pub fn Survey.new(take title: Name, take viewpoints: Viewpoints) -> Survey {
+  Survey { title, viewpoints }
 }
 
 // A Size is a position in one of the survey's lists. A corner is a line's point that isn't a peak.
@@ -109,6 +113,11 @@ pub fn Survey.apply(edit self, change: Change) {
     }
   }
 
+  // **Ridges stay on their peaks.** Only a removal can part a line's point from its peak.
+  claim if succeeds and change is not :remove_peak(_) | :remove_line(_) | :remove_corner(_, _) {
+    stays_joined(old self, self)
+  }
+
   // This is all that it does to the viewpoints and the title.
   claim if succeeds {
     match change {
@@ -131,8 +140,6 @@ pub fn Survey.apply(edit self, change: Change) {
     :rename_peak(at, names) => @peaks[at].names = names
     :move_peak(at, to) => {
       from = @peaks[at].spot
-
-      // Two peaks at one spot would share their ridges, and the first to leave would take them all.
       if to != from and @has_peak_at(to) { fail Refusal.peak_is_there }
       @lines = carried(@lines, from, to)
       @peaks[at].spot = to
@@ -182,6 +189,20 @@ spec fn is_shortened(before: Line, after: Line, point: Int) -> Bool {
   is_same_line(before, after)
     and 0 <= point < before.points.size
     and after.points == before.points[..point] + before.points[point + 1..]
+}
+
+spec fn stays_joined(before: Survey, after: Survey) -> Bool {
+  every p, peak in before.peaks {
+    every i, line in before.lines {
+      every j, point in line.points {
+        if point == peak.spot {
+          p < after.peaks.size
+            and i < after.lines.size
+            and after.lines[i].points.get(j) == after.peaks[p].spot
+        }
+      }
+    }
+  }
 }
 
 spec fn is_carried(before: [Line], after: [Line], from: Spot, to: Spot) -> Bool {
