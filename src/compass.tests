@@ -25,7 +25,8 @@ test "a summit on either edge is in view, and one a centimeter outside isn't" {
   arc = Arc { facing: 0, width: 90 }
   side = each(-1, 1)
   on_edge = Offset { east: side * 5_000_000, north: 5_000_000 }
-  expect arc.contains(on_edge) and arc.fraction(on_edge) == F64(side + 1) / 2.0
+  expect arc.contains(on_edge)
+    and arc.column_of(on_edge, 1_000_000) == if side < 0 { 0 } else { 999_999 }
   expect not arc.contains(Offset { ..on_edge, north: 4_999_999 })
 }
 
@@ -33,4 +34,19 @@ test "a bearing reads back" {
   for degrees in 0..360 {
     expect (bearing(toward(degrees)) - F64(degrees)).abs() < 0.00001
   }
+}
+
+test "a column is as far across the picture as its bearing is across the view" (
+  arc: Arc,
+  a: Offset,
+  last_column: u16,
+) {
+  if not a.has_bearing() or not arc.contains(a) { return }
+
+  columns = Int(last_column) + 1
+  column_width = F64(arc.width) / F64(columns)
+  middle = F64(arc.left()) + (F64(arc.column_of(a, columns)) + 0.5) * column_width
+  expect [-360.0, 0.0, 360.0].any(
+    turn => (bearing(a) + turn - middle).abs() <= column_width / 2.0 + 0.00001
+  )
 }

@@ -26,6 +26,7 @@ pub type Panorama {
 }
   // **Exact order of bearing.**
   claim is_in_order(@viewpoint, @sightings) and is_in_order(@viewpoint, @labels)
+  claim every label in @labels { label.offset.has_bearing() }
 
 spec fn is_in_order(viewpoint: Viewpoint, sightings: [Sighting]) -> Bool {
   every later in 0..sightings.size {

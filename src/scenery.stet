@@ -1,5 +1,6 @@
 // The picture of a panorama, as upright strips of color. The screen and the signboard both paint
 // it. It's in floating point, and has no say in which summits are labeled.
+import ./compass { Columns }
 import ./panorama { Cause, Panorama }
 import ./space { Offset, kilometer, meter }
 import ./survey { Survey }
@@ -116,18 +117,22 @@ pub fn extent(view: Panorama) -> (F64, F64) {
   (low.floor() - 1.0, high.ceil())
 }
 
-// Returns the column of each label's summit. Rounding may put two in one column, but can't swap
-// them.
-pub fn label_columns(view: Panorama, columns: Size) -> List<Int> {
-  require columns > 0
+// Returns the column of each label's summit. Two may share a column.
+pub fn label_columns(view: Panorama, columns: Columns) -> List<Int> {
   claim result.size == view.labels.size
+  claim every i, label in view.labels {
+    result[i] == view.viewpoint.arc.column_of(label.offset, columns)
+  }
+
   claim every i in 1..result.size { result[i - 1] <= result[i] }
 
-  view.labels.map(label => column_of(view, label.offset, columns)).sorted()
-}
+  arc = view.viewpoint.arc
+  prove every i in 1..view.labels.size {
+    arc.column_of(view.labels[i - 1].offset, columns)
+      <= arc.column_of(view.labels[i].offset, columns)
+  } by {
+    compass.columns_keep_order(arc, view.labels[i - 1].offset, view.labels[i].offset, columns)
+  }
 
-pub fn column_of(view: Panorama, a: Offset, columns: Size) -> Int {
-  require columns > 0
-
-  (view.viewpoint.arc.fraction(a) * F64(columns)).floor().to_int_clamped(0, columns - 1)
+  view.labels.map(label => Int(arc.column_of(label.offset, columns)))
 }

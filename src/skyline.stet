@@ -60,7 +60,7 @@ pub fn draw(edit frame: Frame, map: Survey, view: Panorama, selected: Size?) {
 
 // Shows where the summit would be. It gets no name, so that it can't be taken for a label.
 fn mark_hidden(edit frame: Frame, view: Panorama, scale: Scale, sighting: Sighting) {
-  column = scenery.column_of(view, sighting.offset, frame.columns)
+  column = view.viewpoint.arc.column_of(sighting.offset, frame.columns)
   row = scale.row(scenery.elevation(sighting.offset))
   style = Style { ..visitor_style, background: paint.obstruction_color }
   if column < frame.columns / 2 {
