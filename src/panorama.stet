@@ -26,7 +26,10 @@ pub type Panorama {
 }
   // **Exact order of bearing.**
   claim is_in_order(@viewpoint, @sightings) and is_in_order(@viewpoint, @labels)
+  claim is_nearer_first(@viewpoint, @sightings) and is_nearer_first(@viewpoint, @labels)
+  claim has_no_repeats(@sightings) and has_no_repeats(@labels)
   claim every label in @labels { label.offset.has_bearing() }
+  claim @labels == @sightings.filter(sighting => sighting.status is :visible)
 
 spec fn is_in_order(viewpoint: Viewpoint, sightings: [Sighting]) -> Bool {
   every later in 0..sightings.size {
@@ -37,6 +40,22 @@ spec fn is_in_order(viewpoint: Viewpoint, sightings: [Sighting]) -> Bool {
         sightings[earlier].offset,
       )
     }
+  }
+}
+
+// Of peaks on exactly the same bearing, the nearer comes first.
+spec fn is_nearer_first(viewpoint: Viewpoint, sightings: [Sighting]) -> Bool {
+  every later in 0..sightings.size {
+    every earlier in 0..later {
+      (a, b) = (sightings[earlier].offset, sightings[later].offset)
+      comes_before(viewpoint.arc.left_edge(), a, b) or space.dot(a, a) <= space.dot(b, b)
+    }
+  }
+}
+
+spec fn has_no_repeats(sightings: [Sighting]) -> Bool {
+  every later in 0..sightings.size {
+    every earlier in 0..later { sightings[earlier].index != sightings[later].index }
   }
 }
 
@@ -88,7 +107,14 @@ pub fn Panorama.new(map: Survey, viewpoint: Viewpoint) -> Panorama {
     }
   }
 
-  // **Every other summit in the view is.**
+  // Nor is the bulk of any peak.
+  claim every label in result.labels {
+    every peak in map.peaks {
+      is_clear_of(outline(viewpoint.spot, peak.spot), label.offset)
+    }
+  }
+
+  // **Every other summit in the view is labeled.**
   claim every index in 0..map.peaks.size {
     summit = seen_from(viewpoint.spot, map.peaks[index].spot)
     if summit.has_bearing()
@@ -103,7 +129,6 @@ pub fn Panorama.new(map: Survey, viewpoint: Viewpoint) -> Panorama {
     is_true(sighting, map.peaks, viewpoint, result.obstacles)
   }
 
-  claim result.labels == result.sightings.filter(sighting => sighting.status is :visible)
   claim has_all(result.sightings, map.peaks, viewpoint)
 
   // Nothing is an obstacle unless it's on the map.
@@ -159,7 +184,7 @@ fn outline(stand: Spot, peak: Spot) -> List<Offset> {
 
 fn sight_all(peaks: [Peak], viewpoint: Viewpoint, obstacles: [Obstacle]) -> List<Sighting> {
   claim every sighting in result { is_true(sighting, peaks, viewpoint, obstacles) }
-  claim has_all(result, peaks, viewpoint)
+  claim has_all(result, peaks, viewpoint) and has_no_repeats(result)
 
   var sightings = List<Sighting>()
   for index, peak in peaks {
@@ -187,10 +212,11 @@ spec fn has_all(sightings: [Sighting], peaks: [Peak], viewpoint: Viewpoint) -> B
   }
 }
 
-// Of peaks on exactly the same bearing, the nearer comes first.
 fn in_order(viewpoint: Viewpoint, sightings: [Sighting]) -> List<Sighting> {
   proved require every sighting in sightings { sighting.offset.has_bearing() }
   claim is_permutation(result, sightings) and is_in_order(viewpoint, result)
+  claim is_nearer_first(viewpoint, result)
+  claim if has_no_repeats(sightings) { has_no_repeats(result) }
 
   edge = viewpoint.arc.left_edge()
   var sorted = sightings.sorted_by(sighting => space.dot(sighting.offset, sighting.offset))

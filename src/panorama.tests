@@ -72,3 +72,20 @@ test "peaks and ridges can be anywhere on the map" (viewpoint: Viewpoint, spots:
   expect Panorama.new(map, viewpoint).sightings.size
     == map.peaks.count(peak => seen_from(viewpoint.spot, peak.spot).has_bearing())
 }
+
+test "a peak never hides itself" (stand: Spot, summit: Spot) {
+  viewpoint = Viewpoint { name: "Anywhere", spot: stand, arc: Arc { width: 360 } }
+  is_underfoot = (stand.east, stand.north) == (summit.east, summit.north)
+  expect Panorama.new(survey_of([add_peak("Alone", summit)]), viewpoint).names()
+    == if is_underfoot { "" } else { "Mount Alone" }
+}
+
+test "a peak's sides fall at 45°" {
+  // The line of sight passes 1,000 m below the near summit, and 980 or 1,020 m to one side.
+  (aside, side) = (each(980, 1020), each(-1, 1))
+  view = from_terrace(survey_of([
+    add_peak("Near", at(0, 5000, 4000)),
+    add_peak("Far", at(2 * aside * side, 10_000, 4000)),
+  ]))
+  expect view.names().contains("Far") == (aside > 1000)
+}

@@ -37,6 +37,14 @@ pub data Offset { east: Span, north: Span, up: Span = 0 }
 pub fn seen_from(stand: Spot, spot: Spot) -> Offset {
   claim result.east == spot.east - stand.east and result.north == spot.north - stand.north
 
+  // Every claim about what's hidden rests on this. The eye is 1.6 m up, and a point at distance d
+  // sinks by d² / 2R less a seventh, rounded down.
+  claim result.up
+    == spot.height
+      - stand.height
+      - 160
+      - (result.east * result.east + result.north * result.north) / (2 * 637_100_000 * 7 / 6)
+
   level = Offset { east: spot.east - stand.east, north: spot.north - stand.north }
   curve_of_earth = dot(level, level) / apparent_earth_diameter
   Offset { ..level, up: spot.height - stand.height - eye_height - curve_of_earth }
