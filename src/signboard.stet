@@ -4,7 +4,7 @@ import unicode
 import ./measures
 import ./panorama { Panorama }
 import ./scenery { Band }
-import ./space
+import ./space { Offset }
 import ./spread { spread }
 import ./survey { Peak, Survey }
 
@@ -44,13 +44,14 @@ fn Picture.y(self, elevation: F64) -> F64 {
   F64(@bottom()) - ((elevation - @low) * @units_per_degree).clamp(0.0, F64(@height))
 }
 
+fn Picture.y_of(self, a: Offset) -> Int { space.rounded(@y(scenery.elevation(a))) }
+
 // The board grows wider to hold every name in full.
 pub fn svg(map: Survey, view: Panorama) -> Text {
   subtitle = "{view.viewpoint.name} · {measures.meters(view.viewpoint.spot.height)} m"
-  pitch = (view.labels.map(label => label_width(label.peak)).max() else 0) / 2 + 12
+  labels_width = (view.labels.size + 1) * label_pitch(view)
   heading_width = max(text_width(map.title, title_size), text_width(subtitle, subtitle_size))
-  picture =
-    Picture.new(view, max(least_picture_width, max(heading_width, (view.labels.size + 1) * pitch)))
+  picture = Picture.new(view, max(least_picture_width, max(heading_width, labels_width)))
   (width, height) = (picture.width + 2 * margin, picture.bottom() + 90)
   board: Html = """
     <svg xmlns="http://www.w3.org/2000/svg" viewBox="0 0 {width} {height}" text-anchor="middle"
@@ -59,7 +60,7 @@ pub fn svg(map: Survey, view: Panorama) -> Text {
     <text x="{width / 2}" y="98" font-size="{title_size}" font-weight="bold" fill="#7a2e1d">{map.title}</text>
     <text x="{width / 2}" y="142" font-size="{subtitle_size}">{subtitle}</text>
     <rect x="{margin}" y="{picture_top}" width="{picture.width}" height="{picture.height}" fill="#8fbfe6"/>
-    {land(map, view, picture)}{compass_scale(view, picture)}{labels(view, picture, pitch)}</svg>
+    {land(map, view, picture)}{compass_scale(view, picture)}{place_labels(view, picture).map(label_group)}</svg>
 
     """
   board.xml()
@@ -81,25 +82,65 @@ fn label_width(peak: Peak) -> Int {
   max(names, text_width(height_text(peak), name_size))
 }
 
-fn labels(view: Panorama, picture: Picture, pitch: Size) -> List<Html> {
-  summits = scenery.label_columns(view, picture.width)
-  centers = spread(summits, pitch, picture.width)
-  List.filled_by(view.labels.size, i => {
-    (peak, x, top) = (view.labels[i].peak, margin + centers[i], tier_tops[i % 2])
-    summit_x = margin + summits[i]
-    summit_y = space.rounded(picture.y(scenery.elevation(view.labels[i].offset)))
-    group: Html = """
-      <g class="summit">
-      <text x="{x}" y="{top + 26}" font-size="{name_size}" font-weight="bold" fill="#7a2e1d">{peak.names.local}</text>
-      <text x="{x}" y="{top + 58}" font-size="{name_size}">{peak.names.visitor}</text>
-      <text x="{x}" y="{top + 84}" font-size="19">{height_text(peak)}</text>
-      <polyline points="{x},{top + label_height} {x},{picture_top - 32} {summit_x},{picture_top} {summit_x},{summit_y}" fill="none" stroke="#33261a" stroke-width="1.5"/>
-      <circle cx="{summit_x}" cy="{summit_y}" r="4" fill="#7a2e1d"/>
-      </g>
+// Neighbors are on different tiers, so they only need to be half a label apart.
+fn label_pitch(view: Panorama) -> Size {
+  claim result > 0
+  claim every label in view.labels { label_width(label.peak) < 2 * result }
 
-      """
-    group
+  Size(view.labels.map(label => label_width(label.peak)).max() else 0) / 2 + 12
+}
+
+// The names are centered on `x`, and a leader runs from them to the summit.
+data Label { peak: Peak, x: Int, top: Int, summit_x: Int, summit_y: Int }
+
+fn place_labels(view: Panorama, picture: Picture) -> List<Label> {
+  // **Names point at their own summit.**
+  claim result.size == view.labels.size
+  claim every i, seen in view.labels {
+    result[i].peak == seen.peak
+      and result[i].summit_x == margin + view.viewpoint.arc.column_of(seen.offset, picture.width)
+      and result[i].summit_y == picture.y_of(seen.offset)
+  }
+
+  // **Names run from left to right,** as their summits do, so leaders don't cross.
+  claim every i in 1..result.size {
+    result[i - 1].x < result[i].x and result[i - 1].summit_x <= result[i].summit_x
+  }
+
+  // A label is on the board, and clear of the next one on its tier.
+  claim every label in result {
+    label_width(label.peak) < 2 * min(label.x - margin, margin + picture.width - label.x)
+  }
+
+  claim every i in 1..result.size { (result[i].top - result[i - 1].top).abs() >= label_height }
+  claim every i in 2..result.size {
+    label_width(result[i - 2].peak) + label_width(result[i].peak)
+      < 2 * (result[i].x - result[i - 2].x)
+  }
+
+  summits = scenery.label_columns(view, picture.width)
+  centers = spread(summits, label_pitch(view), picture.width)
+  List.filled_by(view.labels.size, i => Label {
+    peak: view.labels[i].peak,
+    x: margin + centers[i],
+    top: tier_tops[i % 2],
+    summit_x: margin + summits[i],
+    summit_y: picture.y_of(view.labels[i].offset),
   })
+}
+
+fn label_group(label: Label) -> Html {
+  Label { peak, x, top, summit_x, summit_y } = label
+  """
+    <g class="summit">
+    <text x="{x}" y="{top + 26}" font-size="{name_size}" font-weight="bold" fill="#7a2e1d">{peak.names.local}</text>
+    <text x="{x}" y="{top + 58}" font-size="{name_size}">{peak.names.visitor}</text>
+    <text x="{x}" y="{top + 84}" font-size="19">{height_text(peak)}</text>
+    <polyline points="{x},{top + label_height} {x},{picture_top - 32} {summit_x},{picture_top} {summit_x},{summit_y}" fill="none" stroke="#33261a" stroke-width="1.5"/>
+    <circle cx="{summit_x}" cy="{summit_y}" r="4" fill="#7a2e1d"/>
+    </g>
+
+    """
 }
 
 fn compass_scale(view: Panorama, picture: Picture) -> List<Html> {
