@@ -1,4 +1,5 @@
 // Short ways to build a map in a test. Lengths here are in meters.
+import random
 import ./compass { Arc }
 import ./space { Spot, meter }
 import ./survey { Change, Kind, Line, Names, Peak, Survey, Viewpoint }
@@ -20,4 +21,46 @@ pub fn survey_of(changes: [Change], arc: Arc = Arc {}) -> Survey {
   var map = Survey.new("Test Lodge", [Viewpoint { name: "Terrace", spot: at(0, 0, 2000), arc }])
   for change in changes { map.apply(change) }
   map
+}
+
+// Thirty peaks all round the terrace, in no order, and lines that hide some of them. No name is
+// part of another.
+pub fn scattered(seed: u64, arc: Arc) -> Survey {
+  var rng = random.new(seed), changes = List<Change>()
+  for i in 10..40 {
+    changes.push(add_peak("P{i}", somewhere(edit rng, 40_000, 1500 + 170 * i)))
+  }
+
+  for i in 0..3 {
+    changes.push(
+      add_line(
+        :ridge,
+        "Ridge {i}",
+        List.filled_by(3, j => somewhere(edit rng, 9000, 2200 + 200 * j)),
+      )
+    )
+  }
+
+  changes.push(add_line(:roof, "Shed", List.filled_by(2, _ => somewhere(edit rng, 50, 2006))))
+  survey_of(changes, arc)
+}
+
+fn somewhere(edit rng: random.Rng, reach: Int, height: Int) -> Spot {
+  at(rng.below(2 * reach) - reach, rng.below(2 * reach) - reach, height)
+}
+
+// The rest is plain trigonometry from the terrace, which shares no code with the program.
+pub fn bearing_of(spot: Spot) -> F64 { F64(spot.east).atan2(F64(spot.north)).to_degrees() }
+
+pub fn elevation_of(spot: Spot) -> F64 {
+  distance = F64(spot.east).hypot(F64(spot.north)) / 100.0
+  sunk = distance * distance / (2.0 * 6_371_000.0) * 6.0 / 7.0
+  (F64(spot.height) / 100.0 - 2001.6 - sunk).atan2(distance).to_degrees()
+}
+
+// Whether a bearing falls in this column, in a picture of the view.
+pub fn is_in_column(bearing: F64, arc: Arc, column: Int, columns: Int) -> Bool {
+  across = (F64(column) + 0.5) / F64(columns) - 0.5
+  turns = (bearing - F64(arc.facing) - across * F64(arc.width)) / 360.0
+  (turns - turns.round()).abs() * 360.0 <= 0.501 * F64(arc.width) / F64(columns)
 }

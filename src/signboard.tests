@@ -1,4 +1,5 @@
-import ./helpers { add_peak, at, survey_of }
+import ./compass { Arc }
+import ./helpers { add_peak, at, bearing_of, elevation_of, is_in_column, scattered, survey_of }
 import ./sample
 
 fn board(map: Survey, viewpoint: Size = 0) -> Text {
@@ -41,4 +42,80 @@ test "a board holds any number of summits" {
   count = each(0, 1, 40)
   map = survey_of(List.filled_by(count, i => add_peak("{i}", at(i - 20, 9000, 5000))))
   expect captions(board(map)) == List.filled_by(count, i => "{i} Himal | Mount {i} | 5,000 m")
+}
+
+// Each element is on a line of its own.
+fn elements(source: Str, tag: Str) -> List<Str> {
+  source.lines().filter(line => line.starts_with("<{tag} "))
+}
+
+fn attribute(element: Str, name: Str) -> Text {
+  rest = element.cut_text(" {name}=\"").1 else panic("{element} has no {name}")
+  rest.cut('"').0
+}
+
+fn number(element: Str, name: Str) -> Int {
+  attribute(element, name).to_int() else panic("{name} isn't a number")
+}
+
+fn content(element: Str) -> Text { (element.cut('>').1 else panic("a tag ends")).cut('<').0 }
+
+fn points_of(element: Str) -> List<(F64, F64)> {
+  attribute(element, "points").words().map(pair => {
+    [x, y] = pair.split(',').filter_map(part => part.to_float()) else panic("{pair} isn't a point")
+    (x, y)
+  })
+}
+
+fn sky(source: Str) -> Text { elements(source, "rect")[1] }
+
+test "names run from left to right, and each one's leader ends on its own summit" (
+  seed: u64,
+  arc: Arc,
+) {
+  map = scattered(seed, arc)
+  view = Panorama.new(map, map.viewpoints[0])
+  source = svg(map, view)
+  (left, width) = (number(sky(source), "x"), number(sky(source), "width"))
+  groups = source.split_text(`<g class="summit">`).list()[1..]
+  expect groups.size == view.labels.size and source.count("Mount") == view.labels.size
+
+  var last_x = left
+  for i, group in groups {
+    (peak, texts) = (view.labels[i].peak, elements(group, "text"))
+    expect texts[..2].map(content) == [peak.names.local, peak.names.visitor]
+    x = number(texts[0], "x")
+    expect last_x < x < left + width and texts.all(text => number(text, "x") == x)
+    last_x = x
+
+    (leader, dot) = (points_of(elements(group, "polyline")[0]), elements(group, "circle")[0])
+    (dot_x, dot_y) = (number(dot, "cx"), number(dot, "cy"))
+    expect leader[0].0 == F64(x) and 0.0 < leader[0].1 - F64(number(texts[2], "y")) < 20.0
+    expect leader.last() == (F64(dot_x), F64(dot_y))
+    expect is_in_column(bearing_of(peak.spot), arc, dot_x - left, width)
+    expect (F64(dot_y) - Picture.new(view, width).y(elevation_of(peak.spot))).abs() < 1.0
+  }
+}
+
+test "each dot is on a painted summit" {
+  source = board(sample.ghorepani(), each(0, 1))
+  outlines = elements(source, "polygon").flat_map(points_of)
+  for dot in elements(source, "circle") {
+    (x, y) = (F64(number(dot, "cx")), F64(number(dot, "cy")))
+    expect outlines.any(point => point.0 == x and (point.1 - y).abs() < 2.0)
+  }
+}
+
+test "a higher summit is drawn higher, and stretched by no more than two" {
+  (low, high) = (at(-3000, 9000, 2500), at(3000, 9000, 3500))
+  source = board(survey_of([add_peak("Low", low), add_peak("High", high)]))
+  dots = elements(source, "circle").map(dot => F64(number(dot, "cy")))
+  true_scale = (elevation_of(high) - elevation_of(low)) * F64(number(sky(source), "width")) / 120.0
+  expect true_scale <= dots[0] - dots[1] <= 2.0 * true_scale + 1.0
+}
+
+test "the compass scale reads true across north" {
+  source = board(survey_of([], Arc { facing: 10, width: 80 }))
+  marks = elements(source, "text")[2..].map(text => "{content(text)} {number(text, "x") - margin}")
+  expect marks == ["330° 0", "345° 300", "N 600", "15° 900", "30° 1200", "NE 1500"]
 }

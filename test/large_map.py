@@ -88,6 +88,15 @@ visible = sorted(
     and not any(peak_hides(other, summit) for other in summits)
 )
 expected = [[f"हिमाल {i}", f"Peak <{i}>", f"{peaks[i][2]:,} m"] for turn, i in visible if turn <= 340]
-labels = xml.parse("board-top.svg").findall(f"{SVG}g")
+board = xml.parse("board-top.svg")
+labels = board.findall(f"{SVG}g")
 assert 50 < len(expected) < 900, "the map should have plenty of both visible and hidden peaks"
 assert [[text.text for text in label.findall(f"{SVG}text")] for label in labels] == expected
+
+# The names run from left to right, and each one's dot is at its own summit's bearing.
+sky = board.findall(f"{SVG}rect")[1]
+centers = [int(label.find(f"{SVG}text").get("x")) for label in labels]
+assert all(a < b for a, b in zip(centers, centers[1:]))
+for label, (turn, i) in zip(labels, visible):
+    column = int(label.find(f"{SVG}circle").get("cx")) - int(sky.get("x"))
+    assert column == math.floor(turn / 340 * int(sky.get("width"))), f"Peak <{i}>"
