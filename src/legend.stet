@@ -13,13 +13,51 @@ pub fn draw(edit frame: Frame, map: Survey, view: Panorama, selected: Size?) {
     frame.put(1, 0, "No peaks yet. Press p.", Style { dim: true })
   }
 
-  position = view.sightings.find_where(sighting => selected == sighting.index) else 0
-  first = (position - frame.rows / 2).clamp(0, max(view.sightings.size - frame.rows, 0))
-  var number = view.sightings[..first].count(sighting => sighting.status is :visible)
-  for row, sighting in view.sightings[first..].first_items(frame.rows) {
-    if sighting.status is :visible { number += 1 }
-    draw_row(edit frame, row, sighting, number, selected == sighting.index)
+  for row, entry in entries(view, frame.rows, selected) {
+    draw_row(edit frame, row, entry.sighting, entry.number, selected == entry.sighting.index)
   }
+}
+
+// `number` is only shown for a visible summit.
+data Entry { sighting: Sighting, number: Int }
+
+// The part of the list that's scrolled into sight.
+fn entries(view: Panorama, rows: Size, selected: Size?) -> List<Entry> {
+  // **A number belongs to one summit,** as it does on the skyline's pins.
+  claim every entry in result {
+    if entry.sighting.status is :visible { view.labels.get(entry.number - 1) == entry.sighting }
+  }
+
+  claim result.size == min(rows, view.sightings.size)
+  claim every row, entry in result {
+    entry.sighting == view.sightings[first_shown(view, rows, selected) + row]
+  }
+
+  first = first_shown(view, rows, selected)
+  List.filled_by(min(rows, view.sightings.size), row => Entry {
+    sighting: view.sightings[first + row],
+    number: labels_before(view, first + row) + 1,
+  })
+}
+
+fn labels_before(view: Panorama, position: Size) -> Size {
+  require position < view.sightings.size
+  claim if view.sightings[position].status is :visible {
+    view.labels.get(result) == view.sightings[position]
+  }
+
+  prove view.sightings
+    == view.sightings[..position] + [view.sightings[position]] + view.sightings[position + 1..]
+  view.sightings[..position].count(sighting => sighting.status is :visible)
+}
+
+fn first_shown(view: Panorama, rows: Size, selected: Size?) -> Size {
+  claim every i, sighting in view.sightings {
+    if selected == sighting.index and rows > 0 { result <= i < result + rows }
+  }
+
+  position = view.sightings.find_where(sighting => selected == sighting.index) else 0
+  (position - rows / 2).clamp(0, max(view.sightings.size - rows, 0))
 }
 
 fn draw_row(edit frame: Frame, row: Int, sighting: Sighting, number: Int, is_selected: Bool) {
