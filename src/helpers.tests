@@ -24,11 +24,12 @@ pub fn survey_of(changes: [Change], arc: Arc = Arc {}) -> Survey {
 }
 
 // Thirty peaks all round the terrace, in no order, and lines that hide some of them. No name is
-// part of another.
+// part of another, or has a digit that could be taken for a pin.
 pub fn scattered(seed: u64, arc: Arc) -> Survey {
   var rng = random.new(seed), changes = List<Change>()
-  for i in 10..40 {
-    changes.push(add_peak("P{i}", somewhere(edit rng, 40_000, 1500 + 170 * i)))
+  for i in 0..30 {
+    name = "{["Ka", "Ma", "Ra"][i / 10]}{Char('a' + u8(i % 10))}"
+    changes.push(add_peak(name, somewhere(edit rng, 40_000, 3200 + 170 * i)))
   }
 
   for i in 0..3 {

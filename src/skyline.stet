@@ -1,6 +1,6 @@
 // Paints a panorama on the terminal, with a compass scale along the bottom.
 import extra/tui { Color, Frame, Style }
-import ./compass { Arc }
+import ./compass { Arc, Columns }
 import ./measures
 import ./paint
 import ./panorama { Cause, Panorama, Sighting }
@@ -128,20 +128,32 @@ fn Pin.area(self) -> Area {
   Area { left: @column, top: @row, width: "{@number}".size, height: 1 }
 }
 
+fn place_pins(view: Panorama, scale: Scale, width: Columns, selected: Size?) -> List<Pin> {
+  // **A pin is on its own summit,** and has the number that the list gives it.
+  claim result.size == view.labels.size
+  claim every i, label in view.labels {
+    result[i].label == label
+      and result[i].number == i + 1
+      and result[i].column == view.viewpoint.arc.column_of(label.offset, width)
+      and result[i].row == scale.row(scenery.elevation(label.offset)) - 1
+      and result[i].is_selected == (selected == label.index)
+  }
+
+  columns = scenery.label_columns(view, width)
+  List.filled_by(view.labels.size, i => Pin {
+    label: view.labels[i],
+    number: i + 1,
+    column: columns[i],
+    row: scale.row(scenery.elevation(view.labels[i].offset)) - 1,
+    is_selected: selected == view.labels[i].index,
+  })
+}
+
 // Every visible summit gets a pin, which is its number in the list if that fits. Then as many as
 // have room get both of their names, the selected one first.
 fn draw_labels(edit frame: Frame, view: Panorama, scale: Scale, selected: Size?) {
-  columns = scenery.label_columns(view, frame.columns)
-  pins = List
-    .filled_by(view.labels.size, i => Pin {
-      label: view.labels[i],
-      number: i + 1,
-      column: columns[i],
-      row: scale.row(scenery.elevation(view.labels[i].offset)) - 1,
-      is_selected: selected == view.labels[i].index,
-    })
+  pins = place_pins(view, scale, frame.columns, selected)
     .sorted_by(pin => (not pin.is_selected, pin.row))
-
   var taken = pins.map(pin => pin.area())
   for pin in reverse pins {
     area = pin.area()
@@ -152,7 +164,7 @@ fn draw_labels(edit frame: Frame, view: Panorama, scale: Scale, selected: Size?)
   }
 
   for i, pin in pins {
-    area = find_room(pin, taken, pins[i + 1..], frame.columns) else continue
+    area = find_room(pins, i, taken, frame.columns) else continue
     taken.extend([area, leader(pin, area)])
     draw_names(edit frame, pin, area)
   }
@@ -164,7 +176,18 @@ fn leader(pin: Pin, names: Area) -> Area {
   Area { left: pin.column, top, width: 1, height: pin.row - top }
 }
 
-fn find_room(pin: Pin, taken: [Area], waiting: [Pin], columns: Int) -> Area? {
+// Names that sit right on another pin would seem to be its own, unless their color says otherwise.
+fn is_ambiguous(names: Area, pin: Pin, pins: [Pin]) -> Bool {
+  below = Area { ..names, top: names.top + names.height, height: 1 }
+  not pin.is_selected
+    and pins.any(
+      other => other.row == below.top and other.number != pin.number and other.area().touches(below)
+    )
+}
+
+// The pins get their names in turn.
+fn find_room(pins: [Pin], turn: Size, taken: [Area], columns: Int) -> Area? {
+  (pin, waiting) = (pins[turn], pins[turn + 1..])
   names = pin.label.peak.names
   width = min(max(tui.display_width(names.local), tui.display_width(names.visitor)), columns)
   var places = List<Area>()
@@ -172,7 +195,8 @@ fn find_room(pin: Pin, taken: [Area], waiting: [Pin], columns: Int) -> Area? {
     for left in [pin.column - width / 2, pin.column, pin.column - width + 1] {
       area = Area { left: left.clamp(0, columns - width), top, width, height: 2 }
       line = leader(pin, area)
-      if not taken.any(other => other.touches(area) or other.touches(line)) { places.push(area) }
+      if taken.any(other => other.touches(area) or other.touches(line)) { continue }
+      if not is_ambiguous(area, pin, pins) { places.push(area) }
     }
   }
 

@@ -1,4 +1,4 @@
-import ./helpers { add_peak, at, survey_of }
+import ./helpers { add_peak, at, bearing_of, elevation_of, is_in_column, scattered, survey_of }
 import ./sample
 
 fn picture(map: Survey, viewpoint: Size, size: (Int, Int), selected: Size? = none) -> Text {
@@ -45,4 +45,65 @@ test "in a crowd, a summit has both names or neither, and the selected one has b
   }
 
   if columns >= 7 and rows >= 10 { expect text.contains("Mount B") }
+}
+
+// These pictures have one character in each cell.
+fn cell(lines: [Str], column: Int, row: Int) -> Char { lines[row].char_list().get(column) else ' ' }
+
+fn place_of(lines: [Str], text: Str) -> (Int, Int)? {
+  row = try lines.find_where(line => line.contains(text))
+  (lines[row].cut_text(text).0.char_count(), row)
+}
+
+fn starts_pin(lines: [Str], column: Int, row: Int) -> Bool {
+  here = cell(lines, column, row)
+  here == '▾' or (here.is_digit() and not cell(lines, column - 1, row).is_digit())
+}
+
+// Reads down from a name as a guest would, and returns the place of each pin that it could mean.
+fn pins_under(lines: [Str], name: Str) -> List<(Int, Int)> {
+  (left, top) = place_of(lines, name) else return []
+  var found = List<(Int, Int)>()
+  for column in left..left + name.size {
+    var row = top + 1
+    while cell(lines, column, row) == '│' { row += 1 }
+    if starts_pin(lines, column, row) { found.push((column, row)) }
+  }
+
+  found
+}
+
+test "names lead down to one pin, which is on their own summit" (seed: u64, arc: Arc) {
+  (map, columns, rows) = (scattered(seed, arc), each(80, 200), each(9, 24))
+  view = Panorama.new(map, map.viewpoints[0])
+  text = picture(map, 0, (columns, rows))
+  lines = text.lines()
+  for peak in map.peaks {
+    (_, name_row) = place_of(lines, peak.names.visitor) else continue
+    expect place_of(lines, peak.names.local)?.1 == name_row - 1
+
+    pins = pins_under(lines, peak.names.visitor)
+    expect pins.size == 1
+    (column, row) = pins[0]
+    expect is_in_column(bearing_of(peak.spot), arc, column, columns)
+    height = Scale.new(view, rows - 1).height(elevation_of(peak.spot))
+    expect (F64(rows - row) - 2.5 - height).abs() < 0.51
+
+    position = view.labels.find_where(label => label.peak == peak) else panic("it isn't visible")
+    number = "{position + 1}".char_list()
+    expect cell(lines, column, row) == '▾'
+      or lines[row].char_list()[column..].first_items(number.size) == number
+  }
+}
+
+test "names don't sit on a neighbor's pin" {
+  // These were once written just above pins 2 and 3, with no leader to either.
+  text = picture(scattered(5, Arc { width: 50 }), 0, (80, 9))
+  expect pins_under(text.lines(), "Mount Kad").size == text.count("Mount Kad")
+}
+
+test "the compass scale reads true across north" {
+  text = picture(survey_of([], Arc { facing: 10, width: 80 }), 0, (80, 5))
+  expect ["345°", "N", "15°", "NE"].map(mark => place_of(text.lines(), mark)?.0 else -1)
+    == [14, 30, 44, 75]
 }
