@@ -1,5 +1,6 @@
 // Short ways to build a map in a test. Lengths here are in meters.
 import random
+import extra/tui { Frame, Style }
 import ./compass { Arc }
 import ./space { Spot, meter }
 import ./survey { Change, Kind, Line, Names, Peak, Survey, Viewpoint }
@@ -48,6 +49,19 @@ pub fn scattered(seed: u64, arc: Arc) -> Survey {
 
 fn somewhere(edit rng: random.Rng, reach: Int, height: Int) -> Spot {
   at(rng.below(2 * reach) - reach, rng.below(2 * reach) - reach, height)
+}
+
+// The column and row of each cell with such a style, in a frame that has one character in a cell.
+pub fn cells_where(frame: Frame, is_wanted: fn(Style) -> Bool) -> List<(Int, Int)> {
+  var cells = List<(Int, Int)>()
+  for row, runs in frame.runs() {
+    styles = runs.flat_map(run => List.filled(run.text.char_count(), run.style))
+    for column, style in styles {
+      if is_wanted(style) { cells.push((column, row)) }
+    }
+  }
+
+  cells
 }
 
 // The rest is plain trigonometry from the terrace, which shares no code with the program.

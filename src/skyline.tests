@@ -1,4 +1,6 @@
-import ./helpers { add_peak, at, bearing_of, elevation_of, is_in_column, scattered, survey_of }
+import ./helpers {
+  add_line, add_peak, at, bearing_of, cells_where, elevation_of, is_in_column, scattered, survey_of,
+}
 import ./sample
 
 fn picture(map: Survey, viewpoint: Size, size: (Int, Int), selected: Size? = none) -> Text {
@@ -106,4 +108,25 @@ test "the compass scale reads true across north" {
   text = picture(survey_of([], Arc { facing: 10, width: 80 }), 0, (80, 5))
   expect ["345°", "N", "15°", "NE"].map(mark => place_of(text.lines(), mark)?.0 else -1)
     == [14, 30, 44, 75]
+}
+
+test "a hidden summit is marked where it would be, and only what hides it turns red" {
+  // The second ridge runs from 26.6° to 45°, and the summit is at 36.9°.
+  map = survey_of([
+    add_peak("Far", at(15_000, 20_000, 5000)),
+    add_line(:ridge, "Bystander", [at(-1000, 1000, 2300), at(-500, 1000, 2300)]),
+    add_line(:ridge, "Culprit", [at(500, 1000, 2300), at(1000, 1000, 2300)]),
+  ])
+
+  (view, selected) = (Panorama.new(map, map.viewpoints[0]), each(true, false))
+  var frame = Frame.new((120, 13))
+  draw(edit frame, map, view, if selected { 0 } else { none })
+  red = cells_where(frame, style => style.color == paint.obstruction_color).map(place => place.0)
+  expect not frame.text().contains("Far")
+  if selected {
+    // A row is one degree, from -1° in row 11, and the summit is 6.7° up.
+    expect red.min() == 87 and red.max() == 104 and place_of(frame.text().lines(), "×") == (96, 4)
+  } else {
+    expect red.is_empty() and not frame.text().contains("×")
+  }
 }
