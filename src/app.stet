@@ -92,8 +92,23 @@ pub fn App.spot_of(self, item: Item) -> Spot? {
   }
 }
 
+spec fn is_pushed(shorter: [Frozen<Survey>], longer: [Frozen<Survey>], map: Survey) -> Bool {
+  longer.size == shorter.size + 1
+    and longer[..shorter.size] == shorter
+    and longer[shorter.size].value == map
+}
+
 // Makes all of these changes, or fails and makes none.
 pub fn App.change(edit self, changes: [Change]) {
+  claim if fails { @map == old @map }
+
+  // **A map that's replaced is kept for undo.**
+  claim if @map == old @map {
+    @past == old @past and @future == old @future
+  } else {
+    is_pushed(old @past, @past, old @map)
+  }
+
   var changed = @map
   for change in changes { changed.apply(change) }
   if changed == @map { return }
@@ -127,6 +142,12 @@ pub fn App.remove(edit self, item: Item) {
 }
 
 pub fn App.undo(edit self) {
+  claim if (old @past).is_empty() {
+    @map == old @map and @past == old @past and @future == old @future
+  } else {
+    is_pushed(@past, old @past, @map) and is_pushed(old @future, @future, old @map)
+  }
+
   earlier = @past.pop() else return @say("There's nothing to undo.")
   @future.push(Frozen.of(replace(edit @map, earlier.value)))
   @forget_positions()
@@ -134,6 +155,12 @@ pub fn App.undo(edit self) {
 }
 
 pub fn App.redo(edit self) {
+  claim if (old @future).is_empty() {
+    @map == old @map and @past == old @past and @future == old @future
+  } else {
+    is_pushed(@future, old @future, @map) and is_pushed(old @past, @past, old @map)
+  }
+
   later = @future.pop() else return @say("There's nothing to redo.")
   @past.push(Frozen.of(replace(edit @map, later.value)))
   @forget_positions()

@@ -1,4 +1,4 @@
-import ./driver { after, escape }
+import ./driver { after, edited, escape, sample_with }
 import ./sample
 
 test "a removal can be undone and redone" {
@@ -6,6 +6,27 @@ test "a removal can be undone and redone" {
   expect removed.peaks == [sample.ghorepani().peaks[0]] + sample.ghorepani().peaks[2..]
   expect after("\t\tdu").app.map == sample.ghorepani() and after("\t\tduU").app.map == removed
   expect after("\t\tdu.U").screen.contains("nothing to redo")
+}
+
+test "what's redone can be undone again" { expect after("\t\tduUu").app.map == sample.ghorepani() }
+
+test "d removes what's selected, and nothing else" {
+  expect edited(:peak(3), "d") == sample_with(:remove_peak(3))
+  expect edited(:line(5), "d") == sample_with(:remove_line(5))
+  expect edited(:corner(5, 2), "d") == sample_with(:remove_corner(5, 2))
+  expect edited(:viewpoint(1), "d") == sample_with(:remove_viewpoint(1))
+}
+
+test "removing the kitchen roof uncovers only the summit behind it" {
+  map = edited(:line(6), "d")
+  expect map.lines == sample.ghorepani().lines[..6]
+  expect App.new(map).panorama().labels.map(label => label.index) == [0, 1, 2, 3, 4, 5, 6]
+}
+
+test "removing another viewpoint doesn't change where the view is from" {
+  var owner = after("nRoof\r+5\rvv")
+  owner.app.remove(:viewpoint(each(0, 2)))
+  expect owner.app.viewpoint().name == "Hill"
 }
 
 test "a second d doesn't remove the peak that took the first one's place" {

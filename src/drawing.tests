@@ -32,3 +32,17 @@ test "Esc drops the sketch" {
 test "a roof that starts on the viewpoint says why it hides everything" {
   expect after("o+4\rJ \r\rLodge\r\t").screen.contains("the viewpoint is right under Lodge")
 }
+
+test "a ridge that starts on another line's corner is joined to it" {
+  var builder = after("")
+  builder.app.select(:corner(5, 2))
+  builder.press("r\t \rSpur\r")
+  expect builder.app.map.lines[7].points == [at(1700, 900, 3230), builder.app.map.peaks[0].spot]
+}
+
+test "a ridge doesn't join a peak that zooming has taken from under the cursor" {
+  var builder = after("\t\t++++l----kj")
+  expect builder.app.selected_peak() == 1
+  builder.press("++++r")
+  expect builder.app.sketch().points.is_empty() and builder.screen.contains("Top of the ridge here")
+}

@@ -1,6 +1,6 @@
 // Types into the real view, with no terminal.
 import extra/term_ui as ui
-import ./app { App }
+import ./app { App, Item }
 import ./sample
 import ./survey { Survey }
 import ./view
@@ -29,4 +29,18 @@ pub fn after(keys: Str) -> Driver {
   var driver = Driver.new(sample.ghorepani())
   driver.press(keys)
   driver
+}
+
+// Returns the sample map after these keys are pressed on one thing in it.
+pub fn edited(item: Item, keys: Str) -> Survey {
+  var driver = after("")
+  driver.app.select(item)
+  driver.press(keys)
+  driver.app.map
+}
+
+pub fn sample_with(change: survey.Change) -> Survey {
+  var map = sample.ghorepani()
+  map.apply(change)
+  map
 }

@@ -1,4 +1,4 @@
-import ./driver { after, escape, up }
+import ./driver { after, edited, escape, sample_with, up }
 import ./helpers { at }
 import ./sample
 
@@ -28,4 +28,21 @@ test "Esc puts it back" {
 
 test "nothing is lifted above 9,000 m" {
   expect after("\t\tm" + "}".repeat(90) + "\r").app.map.peaks[1].spot.height == 899_700
+}
+
+test "walking and turning on the hill leave the terrace alone" {
+  [terrace, hill] = sample.ghorepani().viewpoints else panic("the sample has two viewpoints")
+  moved = after("vw]\r.").app.map.viewpoints
+  expect moved[0] == terrace and moved[1].name == hill.name
+  expect moved[1].spot == at(-1050, -60, 3211) and moved[1].arc.facing == 10
+}
+
+test "m carries the point that's selected" {
+  expect edited(:corner(5, 2), "m]\r")
+    == sample_with(:move_corner(at(1700, 900, 3230), at(1700, 900, 3231)))
+}
+
+test "Tab follows the bearings after a peak has been carried past others" {
+  expect after("\t\tmLLL\r\t").app.selected_peak() == 4
+  expect after("\t\tmLLL\r{driver.back_tab}").app.selected_peak() == 3
 }

@@ -1,5 +1,5 @@
-import ./driver { after, clear_field, escape }
-import ./helpers { at }
+import ./driver { Driver, after, clear_field, edited, escape, sample_with }
+import ./helpers { add_line, add_peak, at, survey_of }
 import ./sample
 
 test "a peak is placed by bearing and distance, and labeled at once" {
@@ -45,4 +45,20 @@ test "a new viewpoint upstairs sees over the kitchen" {
 
 test "the cursor can't be sent off the map" {
   expect after("g90\r500001\r").screen.contains("off the edge")
+}
+
+test "e changes what's selected, and nothing else" {
+  expect edited(:line(5), "e{clear_field}Spur\r") == sample_with(:rename_line(5, "Spur"))
+  expect edited(:corner(5, 2), "e{clear_field}3000\r")
+    == sample_with(:move_corner(at(1700, 900, 3230), at(1700, 900, 3000)))
+  expect edited(:peak(3), "e\t\t{clear_field}7000\r")
+    == sample_with(:move_peak(3, at(4500, 31_900, 7000)))
+}
+
+test "a form that's accepted as it is doesn't move a peak by a centimeter" (spot: Spot) {
+  map = survey_of([add_peak("A", spot), add_line(:ridge, "Spur", [spot, at(5, 5, 5)])])
+  var owner = Driver.new(map)
+  owner.app.select(:peak(0))
+  owner.press("e\r")
+  expect owner.app.question is none and owner.app.map == map
 }
