@@ -26,5 +26,5 @@
 - Numbers can be typed in any script's digits. A comma can only set off thousands.
 - A signboard is written to the working folder, and replaces a file only after `y`.
 - A new map's file is created at its first change. A file that can't be read is left alone, and the program exits with 1.
-- If the map can't be saved, or someone else has changed its file, the screen says so. At exit it's kept in unsaved-NUMBER.json, or printed if that fails too, and the exit code is 1.
+- If the map can't be saved, or someone else has changed its file, the screen says so at the next save. At exit it's kept in unsaved-NUMBER.json, or printed if that fails too, and the exit code is 1. So is a map whose file was changed or removed after its last save, unless this run only looked at it.
 - Undo lasts for one run. A line or a move that isn't finished isn't saved.

@@ -32,3 +32,13 @@ test "an export can't replace the map, or leave the folder" {
   owner.export("x\t{clear_field}{each("map", "map.svg", "../board")}\r")
   expect owner.screen.contains("Not exported") and io.read_text("map.svg") == "the map"
 }
+
+test "keys don't reach the map while it asks about replacing a file" {
+  io.save("board-terrace.svg", "hand-finished")
+  var owner = after("\t\t")
+  owner.export("x\r")
+  owner.export("dvw}")
+  owner.export("y")
+  untouched = after("").app
+  expect io.read_text("board-terrace.svg") == signboard.svg(untouched.map, untouched.panorama())
+}

@@ -96,7 +96,7 @@ fn main() -> u8 {
   }
 
   code = run_on_screen(path, edit state)
-  state.file.save_changes(path, state.app.map) catch e {
+  state.file.save_at_exit(path, state.app.map) catch e {
     rescue(state.app.map)
     return io.report(1, "viewboard: can't save the map: {e}")
   }

@@ -45,7 +45,7 @@ test "the last change is saved however the program ends" {
   run_as_written()
   Stdin.after(1s, ".")
   if each(true, false) {
-    Signals.after(1100ms, :term)
+    Signals.after(1100ms, each(:term, :hup))
   } else {
     Stdin.after(1100ms, each("q", "\x03"))
   }
@@ -103,19 +103,66 @@ test "--empty doesn't clear a map that's already there" {
   expect app.map == sample.ghorepani() and app.notice.contains("already has a map")
 }
 
-test "if someone else writes the file meanwhile, both versions are kept" {
+// Runs main, which has to exit with `code`, while something else happens at this time.
+fn run_while<E>(code: u8, time: Duration, happen: fn() fails E) {
   run_as_written()
-  Stdin.after(2s, ".")
-  Stdin.after(4s, "q")
   _ = tasks.map_index(2, i => if i == 0 {
-    expect main() == 1
+    expect main() == code
   } else {
-    _ = tasks.sleep(1s)
-    io.save("lodge.json", "theirs")
+    _ = tasks.sleep(time)
+    happen()
   })
+}
 
-  expect io.read_text("lodge.json") == "theirs"
-  [kept] =
-    io.list_names(".").filter(name => name.starts_with("unsaved-")) else panic("no copy was kept")
-  expect open("./{kept}", false).app.viewpoint().arc.facing == 10
+fn kept_copies() -> List<Text> {
+  io.list_names(".").filter(name => name.starts_with("unsaved-"))
+}
+
+fn kept_facing() -> Int {
+  [kept] = kept_copies() else panic("no copy was kept")
+  open("./{kept}", false).app.viewpoint().arc.facing
+}
+
+test "if someone else writes the file before or after a change, both versions are kept" {
+  Stdin.after(2s, ".")
+  Stdin.after(6s, "q")
+  run_while(1, each(1s, 4s), () => io.save("lodge.json", "theirs"))
+  expect io.read_text("lodge.json") == "theirs" and kept_facing() == 10
+}
+
+test "if the file is removed after the last change, the map is kept" {
+  Stdin.after(2s, ".")
+  Stdin.after(6s, "q")
+  run_while(1, 4s, () => io.remove("lodge.json"))
+  expect kept_facing() == 10
+}
+
+test "someone who only looks has nothing to keep" {
+  Stdin.after(2s, "vq")
+  run_while(0, 1s, () => io.save("lodge.json", "theirs"))
+  expect io.read_text("lodge.json") == "theirs" and kept_copies().is_empty()
+}
+
+test "a change is on the disk within a second" {
+  Stdin.after(1s, ".")
+  Stdin.after(9s, "q")
+  run_while(0, 2s, () => { expect saved_facing() == 10 })
+}
+
+test "the warning goes once the disk has room again" {
+  var state = open("lodge.json", false), session = ui.Session.new((80, 24))
+  state.app.turn(5)
+  for free_bytes in [0, 1_000_000] {
+    Fs.free_bytes = free_bytes
+    for _ in 0..3 {
+      session.advance(save_interval)
+      _ = session.render((edit provider) => with ui.View = edit provider {
+        autosave("lodge.json", edit state)
+      })
+    }
+
+    expect (state.app.save_problem is none) == (free_bytes > 0)
+  }
+
+  expect saved_facing() == 10
 }

@@ -1,11 +1,12 @@
 // The map's file.
 import file_changes { Snapshot }
+import io
 import json { Json }
 import ./survey { Peak, Survey }
 
 // `snapshot` is what the file held when it was last read or written. `saved` is the map then, or
 // none if it may not have reached the disk.
-pub type MapFile { snapshot: Snapshot, saved: Survey? }
+pub type MapFile { snapshot: Snapshot, saved: Survey?, is_edited: Bool = false }
 
 // A missing file gives `fresh`, and isn't created until that's changed.
 pub fn open(path: Path, fresh: Survey) -> (MapFile, Survey) {
@@ -21,18 +22,27 @@ pub fn MapFile.holds(self, map: Survey) -> Bool { @saved == map }
 pub fn MapFile.save_changes(edit self, path: Path, map: Survey) {
   if @holds(map) { return }
 
+  @is_edited = true
   bytes = to_json(map).into_bytes()
   @snapshot.replace_if_unchanged(path, bytes) catch e {
     // A save can fail after it has replaced the file. The next one mustn't take that for someone
     // else's.
     if file_changes.snapshot(path).bytes == bytes {
-      self = MapFile { snapshot: Snapshot { bytes }, saved: none }
+      (@snapshot, @saved) = (Snapshot { bytes }, none)
     }
 
     fail e
   }
 
-  self = MapFile { snapshot: Snapshot { bytes }, saved: map }
+  (@snapshot, @saved) = (Snapshot { bytes }, map)
+}
+
+// The last save. It also fails if work that was already saved has since been written over.
+pub fn MapFile.save_at_exit(edit self, path: Path, map: Survey) {
+  @save_changes(path, map)
+  if @is_edited and file_changes.snapshot(path).bytes != @snapshot.bytes {
+    fail io.error(path, :changed)
+  }
 }
 
 pub fn to_json(map: Survey) -> Text { json.pretty(json.encode(map)) + "\n" }
