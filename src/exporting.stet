@@ -40,6 +40,8 @@ pub fn carry_out(edit app: App, map_path: Path) {
 
 fn write(app: App, export: Export, map_path: Path) {
   claim if export.stage is not :confirmed { io.save never called }
+  claim before io.save(target, _) { io.is_same_file(target, map_path) returned false }
+  claim never uses files except [io.is_same_file, io.save, io.save_new]
 
   path: Path = "./{export.stem}.svg"
   if io.is_same_file(path, map_path) { fail IsTheMap {} }

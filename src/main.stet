@@ -28,6 +28,9 @@ const time_to_stop = 5s
 const save_interval = 500ms
 const screen_options = ui.Options { uses_mouse: false, uses_alt: false }
 
+// Only the last two of these can replace a file, and their own claims say when.
+claim never uses files except [files.read, io.save_new, MapFile.save_changes, exporting.write]
+
 data State { app: App, file: MapFile }
 
 fn open(path: Path, is_empty: Bool) -> State {
@@ -78,6 +81,8 @@ fn run_on_screen(path: Path, edit state: State) -> u8 {
 
 // Keeps a map that its own file won't take.
 fn rescue(map: Survey) {
+  claim io.save_new returned _ or Console.print called
+
   path: Path = "./unsaved-{Clock.now().ms()}.json"
   text = storage.to_json(map)
   io.save_new(path, text) catch e {
@@ -89,6 +94,9 @@ fn rescue(map: Survey) {
 }
 
 fn main() -> u8 {
+  // **However the editor ends, the map is saved or rescued.**
+  claim after run_on_screen(_, _) returned _ { MapFile.save_at_exit returned _ or rescue called }
+
   options = cli.read<Options>("viewboard") catch e { return cli.report(e) }
   path: Path = if options.file is some(file) { file.path() } else { "lodge.json" }
   var state = open(path, options.empty) catch e {

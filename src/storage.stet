@@ -20,6 +20,17 @@ pub fn MapFile.holds(self, map: Survey) -> Bool { @saved == map }
 
 // Fails if someone else has changed the file, and leaves their work alone.
 pub fn MapFile.save_changes(edit self, path: Path, map: Survey) {
+  // **It only replaces what it last saw there,** and only with this map.
+  claim before Snapshot.replace_if_unchanged(seen, _, written, _) {
+    seen.bytes == (old @snapshot).bytes and written == to_json(map).bytes
+  }
+
+  claim never uses files except [file_changes.snapshot, Snapshot.replace_if_unchanged]
+
+  // A changed map counts as saved just when it has been written.
+  claim @holds(map) == succeeds
+  claim if succeeds and not (old self).holds(map) { Snapshot.replace_if_unchanged returned _ }
+
   if @holds(map) { return }
 
   @is_edited = true
@@ -39,6 +50,8 @@ pub fn MapFile.save_changes(edit self, path: Path, map: Survey) {
 
 // The last save. It also fails if work that was already saved has since been written over.
 pub fn MapFile.save_at_exit(edit self, path: Path, map: Survey) {
+  claim if succeeds { @holds(map) }
+
   @save_changes(path, map)
   if @is_edited and file_changes.snapshot(path).bytes != @snapshot.bytes {
     fail io.error(path, :changed)
