@@ -1,6 +1,7 @@
 import ./compass { Arc }
 import ./helpers { add_peak, at, bearing_of, elevation_of, is_in_column, scattered, survey_of }
 import ./sample
+import ./survey { Names }
 
 fn board(map: Survey, viewpoint: Size = 0) -> Text {
   svg(map, Panorama.new(map, map.viewpoints[viewpoint]))
@@ -118,4 +119,14 @@ test "the compass scale reads true across north" {
   source = board(survey_of([], Arc { facing: 10, width: 80 }))
   marks = elements(source, "text")[2..].map(text => "{content(text)} {number(text, "x") - margin}")
   expect marks == ["330° 0", "345° 300", "N 600", "15° 900", "30° 1200", "NE 1500"]
+}
+
+test "the board grows to hold either name in full" {
+  long = "Himal".repeat(40)
+  var map = survey_of([add_peak("A", at(0, 9000, 5000))])
+  map.apply(
+    :rename_peak(0, each(Names { local: long, visitor: "A" }, Names { local: "A", visitor: long }))
+  )
+  source = board(map)
+  expect source.contains(">{long}<") and number(sky(source), "width") > long.size * name_size / 2
 }
