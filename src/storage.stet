@@ -28,8 +28,8 @@ pub fn MapFile.save_changes(edit self, path: Path, map: Survey) {
   claim never uses files except [file_changes.snapshot, Snapshot.replace_if_unchanged]
 
   // A changed map counts as saved just when it has been written.
-  claim @holds(map) == succeeds
-  claim if succeeds and not (old self).holds(map) { Snapshot.replace_if_unchanged returned _ }
+  claim (@saved == map) == succeeds
+  claim if succeeds and old @saved != map { Snapshot.replace_if_unchanged returned _ }
 
   if @holds(map) { return }
 
@@ -50,7 +50,7 @@ pub fn MapFile.save_changes(edit self, path: Path, map: Survey) {
 
 // The last save. It also fails if work that was already saved has since been written over.
 pub fn MapFile.save_at_exit(edit self, path: Path, map: Survey) {
-  claim if succeeds { @holds(map) }
+  claim if succeeds { @saved == map }
 
   @save_changes(path, map)
   if @is_edited and file_changes.snapshot(path).bytes != @snapshot.bytes {
