@@ -130,3 +130,9 @@ test "a hidden summit is marked where it would be, and only what hides it turns 
     expect red.is_empty() and not frame.text().contains("×")
   }
 }
+
+test "the mark for a hidden summit doesn't take a visible one's place" {
+  // Mount Kaa's pin is four columns to the right of the mark.
+  text = picture(scattered(4, Arc { width: 140 }), 0, (80, 10), selected: 13)
+  expect text.contains("×") and pins_under(text.lines(), "Mount Kaa").size == 1
+}
