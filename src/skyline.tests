@@ -2,6 +2,7 @@ import ./helpers {
   add_line, add_peak, at, bearing_of, cells_where, elevation_of, is_in_column, scattered, survey_of,
 }
 import ./sample
+import ./survey { Peak }
 
 fn picture(map: Survey, viewpoint: Size, size: (Int, Int), selected: Size? = none) -> Text {
   var frame = Frame.new(size)
@@ -75,27 +76,31 @@ fn pins_under(lines: [Str], name: Str) -> List<(Int, Int)> {
   found
 }
 
+// Both of a summit's names are shown or neither is, and they lead down to just its own pin.
+fn expect_true_names(text: Str, view: Panorama, peak: Peak, columns: Int) {
+  lines = text.lines()
+  expect text.contains(peak.names.local) == text.contains(peak.names.visitor)
+  (_, name_row) = place_of(lines, peak.names.visitor) else return
+  expect place_of(lines, peak.names.local)?.1 == name_row - 1
+
+  pins = pins_under(lines, peak.names.visitor)
+  expect pins.size == 1
+  (column, row) = pins[0]
+  expect is_in_column(bearing_of(peak.spot), view.viewpoint.arc, column, columns)
+  height = Scale.new(view, lines.size - 1).height(elevation_of(peak.spot))
+  expect (F64(lines.size - row) - 2.5 - height).abs() < 0.51
+
+  position = view.labels.find_where(label => label.peak == peak) else panic("it isn't visible")
+  number = "{position + 1}".char_list()
+  expect cell(lines, column, row) == '▾'
+    or lines[row].char_list()[column..].first_items(number.size) == number
+}
+
 test "names lead down to one pin, which is on their own summit" (seed: u64, arc: Arc) {
   (map, columns, rows) = (scattered(seed, arc), each(80, 200), each(9, 24))
   view = Panorama.new(map, map.viewpoints[0])
   text = picture(map, 0, (columns, rows))
-  lines = text.lines()
-  for peak in map.peaks {
-    (_, name_row) = place_of(lines, peak.names.visitor) else continue
-    expect place_of(lines, peak.names.local)?.1 == name_row - 1
-
-    pins = pins_under(lines, peak.names.visitor)
-    expect pins.size == 1
-    (column, row) = pins[0]
-    expect is_in_column(bearing_of(peak.spot), arc, column, columns)
-    height = Scale.new(view, rows - 1).height(elevation_of(peak.spot))
-    expect (F64(rows - row) - 2.5 - height).abs() < 0.51
-
-    position = view.labels.find_where(label => label.peak == peak) else panic("it isn't visible")
-    number = "{position + 1}".char_list()
-    expect cell(lines, column, row) == '▾'
-      or lines[row].char_list()[column..].first_items(number.size) == number
-  }
+  for peak in map.peaks { expect_true_names(text, view, peak, columns) }
 }
 
 test "names don't sit on a neighbor's pin" {
@@ -135,4 +140,35 @@ test "the mark for a hidden summit doesn't take a visible one's place" {
   // Mount Kaa's pin is four columns to the right of the mark.
   text = picture(scattered(4, Arc { width: 140 }), 0, (80, 10), selected: 13)
   expect text.contains("×") and pins_under(text.lines(), "Mount Kaa").size == 1
+}
+
+fn is_pin(char: Char) -> Bool { char == '▾' or char.is_digit() }
+
+// The cells just above and just below this text, short of the compass scale.
+fn cells_around(lines: [Str], text: Str) -> List<Char> {
+  (left, row) = place_of(lines, text) else return []
+  [row - 1, row + 1]
+    .filter(other => 0 <= other < lines.size - 1)
+    .flat_map(other => List.filled_by(text.size, i => cell(lines, left + i, other)))
+}
+
+test "whichever hidden summit is marked, the visible ones read as they should" (
+  seed: u64,
+  arc: Arc,
+) {
+  (map, columns, rows) = (scattered(seed, arc), 80, each(10, 20))
+  view = Panorama.new(map, map.viewpoints[0])
+  pins = picture(map, 0, (columns, rows)).char_list().filter(is_pin)
+  for hidden in view.sightings.filter(sighting => sighting.status is :hidden(_)) {
+    text = picture(map, 0, (columns, rows), hidden.index)
+    expect text.char_list().filter(is_pin) == pins
+    for peak in map.peaks { expect_true_names(text, view, peak, columns) }
+
+    row = Scale.new(view, rows - 1).row(scenery.elevation(hidden.offset))
+    mark = cell(text.lines(), arc.column_of(hidden.offset, columns), row)
+    expect mark == '×' or is_pin(mark)
+
+    // The word mustn't seem to be said of a pin or a name.
+    expect not cells_around(text.lines(), "hidden").any(char => is_pin(char) or char is 'A'..='z')
+  }
 }
