@@ -10,6 +10,7 @@ import ./survey { Survey }
 const sky = Color.rgb(36, 78, 136)
 const visitor_style = Style { color: :rgb(255, 255, 255), background: sky, bold: true }
 const local_style = Style { color: :rgb(255, 232, 170), background: sky }
+const hidden_style = Style { ..visitor_style, background: paint.obstruction_color }
 
 const selected_style = Style {
   color: paint.selection_color,
@@ -48,26 +49,35 @@ pub fn draw(edit frame: Frame, map: Survey, view: Panorama, selected: Size?) {
     }))
   }
 
-  draw_labels(edit frame, view, scale, selected)
-  if selected is some(peak)
-      and view.sighting_of(peak) is some(sighting)
-      and sighting.status is :hidden(_) {
-    mark_hidden(edit frame, view, scale, sighting)
-  }
+  pins = place_pins(view, scale, frame.columns, selected)
+  mark = place_mark(view, scale, frame.columns, selected, pins)
+  if mark is some(Mark { text, area }) { frame.put(area.left, area.top, text, hidden_style) }
 
+  draw_labels(edit frame, pins, mark?.area)
   draw_compass(edit frame, view.viewpoint.arc)
 }
 
-// Shows where the summit would be. It gets no name, so that it can't be taken for a label.
-fn mark_hidden(edit frame: Frame, view: Panorama, scale: Scale, sighting: Sighting) {
-  column = view.viewpoint.arc.column_of(sighting.offset, frame.columns)
+data Mark { text: Text, area: Area }
+
+fn Mark.new(text: Str, left: Int, top: Int) -> Mark {
+  Mark { text, area: Area { left, top, width: text.char_count(), height: 1 } }
+}
+
+// Shows where the selected summit would be, if it's hidden. It gets no name, so that it can't be
+// taken for a label, and the word goes only where it can't seem to be said of a pin.
+fn place_mark(view: Panorama, scale: Scale, width: Columns, selected: Size?, pins: [Pin]) -> Mark? {
+  sighting = try view.sighting_of(try selected)
+  if sighting.status is not :hidden(_) { return none }
+
+  column = view.viewpoint.arc.column_of(sighting.offset, width)
   row = scale.row(scenery.elevation(sighting.offset))
-  style = Style { ..visitor_style, background: paint.obstruction_color }
-  if column < frame.columns / 2 {
-    frame.put(column, row, "× hidden", style)
-  } else {
-    frame.put(column - "hidden ".size, row, "hidden ×", style)
+  (right, left) = (Mark("× hidden", column, row), Mark("hidden ×", column - "hidden ".size, row))
+  for mark in if column < width / 2 { [right, left] } else { [left, right] } {
+    fits = 0 <= mark.area.left <= width - mark.area.width
+    if fits and not pins.any(pin => pin.area().adjoins(mark.area)) { return mark }
   }
+
+  Mark("×", column, row)
 }
 
 fn color_of(band: Band, blamed: Cause?) -> Color {
@@ -124,6 +134,11 @@ fn Area.touches(self, other: Area) -> Bool {
     and other.top < @top + @height
 }
 
+// Like `touches`, but the rows just above and below count too.
+fn Area.adjoins(self, other: Area) -> Bool {
+  other.touches(Area { ..self, top: @top - 1, height: @height + 2 })
+}
+
 fn Pin.area(self) -> Area {
   Area { left: @column, top: @row, width: "{@number}".size, height: 1 }
 }
@@ -150,10 +165,9 @@ fn place_pins(view: Panorama, scale: Scale, width: Columns, selected: Size?) -> 
 }
 
 // Every visible summit gets a pin, which is its number in the list if that fits. Then as many as
-// have room get both of their names, the selected one first.
-fn draw_labels(edit frame: Frame, view: Panorama, scale: Scale, selected: Size?) {
-  pins = place_pins(view, scale, frame.columns, selected)
-    .sorted_by(pin => (not pin.is_selected, pin.row))
+// have room get both of their names, the selected one first. `hidden` is a hidden summit's mark.
+fn draw_labels(edit frame: Frame, placed: [Pin], hidden: Area?) {
+  pins = placed.sorted_by(pin => (not pin.is_selected, pin.row))
   var taken = pins.map(pin => pin.area())
   for pin in reverse pins {
     area = pin.area()
@@ -163,8 +177,9 @@ fn draw_labels(edit frame: Frame, view: Panorama, scale: Scale, selected: Size?)
     frame.put(pin.column, pin.row, mark, if pin.is_selected { selected_style } else { local_style })
   }
 
+  if hidden is some(area) { taken.push(area) }
   for i, pin in pins {
-    area = find_room(pins, i, taken, frame.columns) else continue
+    area = find_room(pins, i, taken, hidden, frame.columns) else continue
     taken.extend([area, leader(pin, area)])
     draw_names(edit frame, pin, area)
   }
@@ -186,7 +201,7 @@ fn is_ambiguous(names: Area, pin: Pin, pins: [Pin]) -> Bool {
 }
 
 // The pins get their names in turn.
-fn find_room(pins: [Pin], turn: Size, taken: [Area], columns: Int) -> Area? {
+fn find_room(pins: [Pin], turn: Size, taken: [Area], hidden: Area?, columns: Int) -> Area? {
   (pin, waiting) = (pins[turn], pins[turn + 1..])
   names = pin.label.peak.names
   width = min(max(tui.display_width(names.local), tui.display_width(names.visitor)), columns)
@@ -196,6 +211,7 @@ fn find_room(pins: [Pin], turn: Size, taken: [Area], columns: Int) -> Area? {
       area = Area { left: left.clamp(0, columns - width), top, width, height: 2 }
       line = leader(pin, area)
       if taken.any(other => other.touches(area) or other.touches(line)) { continue }
+      if hidden is some(mark) and mark.adjoins(area) { continue }
       if not is_ambiguous(area, pin, pins) { places.push(area) }
     }
   }
