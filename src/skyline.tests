@@ -109,6 +109,17 @@ test "names don't sit on a neighbor's pin" {
   expect pins_under(text.lines(), "Mount Kad").size == text.count("Mount Kad")
 }
 
+test "names aren't written on a neighbor's summit" {
+  // There's just room for these between their own pin and Mount Raa's, which is above them.
+  text = picture(scattered(51, Arc { width: 140 }), 0, (80, 10))
+  expect not cells_around(text.lines(), "Rae Himal").any(is_pin)
+}
+
+test "selecting a summit doesn't move its names onto a neighbor's pin" {
+  text = picture(scattered(34, Arc { width: 140 }), 0, (80, 10), selected: 17)
+  expect pins_under(text.lines(), "Mount Mah").size == 1
+}
+
 test "the compass scale reads true across north" {
   text = picture(survey_of([], Arc { facing: 10, width: 80 }), 0, (80, 5))
   expect ["345°", "N", "15°", "NE"].map(mark => place_of(text.lines(), mark)?.0 else -1)
