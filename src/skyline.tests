@@ -76,12 +76,13 @@ fn pins_under(lines: [Str], name: Str) -> List<(Int, Int)> {
   found
 }
 
-// Both of a summit's names are shown or neither is, and they lead down to just its own pin.
+// Both of a summit's names are shown or neither is, and the only pin that they lead to is its own.
 fn expect_true_names(text: Str, view: Panorama, peak: Peak, columns: Int) {
   lines = text.lines()
   expect text.contains(peak.names.local) == text.contains(peak.names.visitor)
   (_, name_row) = place_of(lines, peak.names.visitor) else return
   expect place_of(lines, peak.names.local)?.1 == name_row - 1
+  expect not cells_around(lines, peak.names.local).any(is_pin)
 
   pins = pins_under(lines, peak.names.visitor)
   expect pins.size == 1
@@ -101,6 +102,20 @@ test "names lead down to one pin, which is on their own summit" (seed: u64, arc:
   view = Panorama.new(map, map.viewpoints[0])
   text = picture(map, 0, (columns, rows))
   for peak in map.peaks { expect_true_names(text, view, peak, columns) }
+}
+
+test "a summit whose names read true keeps them so when it's selected" (seed: u64, arc: Arc) {
+  (map, columns, rows) = (scattered(seed, arc), 80, each(10, 20))
+  view = Panorama.new(map, map.viewpoints[0])
+  unselected = picture(map, 0, (columns, rows))
+  for label in view.labels {
+    text = picture(map, 0, (columns, rows), label.index)
+    for peak in map.peaks {
+      // With no clear place, the selected summit's names may go by their highlight alone.
+      if peak == label.peak and not unselected.contains(peak.names.visitor) { continue }
+      expect_true_names(text, view, peak, columns)
+    }
+  }
 }
 
 test "names don't sit on a neighbor's pin" {
