@@ -21,7 +21,9 @@
 - A ridge is joined to a peak, or to another line, where they have exactly the same spot. Two peaks can't be put on one spot, and a file that has two there is refused, with their names. Removing a peak leaves its ridges.
 - Of peaks on exactly the same bearing, the nearer comes first. A peak right at the viewpoint has no bearing, and is only on the map.
 - Each viewpoint has its own direction and width of view, from 10° to 360°. Both edges count as in view.
-- On the terminal's skyline, a summit has both names or, if there's no room, only a pin. Names never sit right on another summit's pin, except the selected summit's, which are highlighted along with its own pin. The list has them all. The signboard grows wider to hold every name in full, and doesn't name hidden summits at all.
+- On the terminal's skyline, a summit has both names or, if there's no room, only a pin. Names never sit right over or under another summit's pin, unless they're the selected summit's and have no other place. The list has them all.
+- A selected summit that's hidden is marked × where it would be, unless a pin is in that cell. The word "hidden" is left out if it would be next to a pin.
+- The signboard grows wider to hold every name in full, and doesn't name hidden summits at all.
 - The skyline's heights are scaled to fit its summits. The signboard stretches them by at most two. Snow is drawn above about 5,300 m, for looks alone.
 - Numbers can be typed in any script's digits. A comma can only set off thousands.
 - A signboard is written to the working folder, and replaces a file only after `y`.

@@ -191,13 +191,9 @@ fn leader(pin: Pin, names: Area) -> Area {
   Area { left: pin.column, top, width: 1, height: pin.row - top }
 }
 
-// Names that sit right on another pin would seem to be its own, unless their color says otherwise.
+// Names that are right over or under another pin would seem to be its own.
 fn is_ambiguous(names: Area, pin: Pin, pins: [Pin]) -> Bool {
-  below = Area { ..names, top: names.top + names.height, height: 1 }
-  not pin.is_selected
-    and pins.any(
-      other => other.row == below.top and other.number != pin.number and other.area().touches(below)
-    )
+  pins.any(other => other.number != pin.number and other.area().adjoins(names))
 }
 
 // The pins get their names in turn.
@@ -212,14 +208,16 @@ fn find_room(pins: [Pin], turn: Size, taken: [Area], hidden: Area?, columns: Int
       line = leader(pin, area)
       if taken.any(other => other.touches(area) or other.touches(line)) { continue }
       if hidden is some(mark) and mark.adjoins(area) { continue }
-      if not is_ambiguous(area, pin, pins) { places.push(area) }
+
+      // The selected summit's names are highlighted along with its pin, so any place beats none.
+      if pin.is_selected or not is_ambiguous(area, pin, pins) { places.push(area) }
     }
   }
 
   // Names that hang over a summit that's still waiting go high, to leave it room underneath.
   places.min_by(area => {
     covered = waiting.count(other => area.left - 1 <= other.column <= area.left + width)
-    (covered, if covered > 0 { area.top } else { -area.top })
+    (is_ambiguous(area, pin, pins), covered, if covered > 0 { area.top } else { -area.top })
   })
 }
 
