@@ -130,3 +130,28 @@ test "the board grows to hold either name in full" {
   source = board(map)
   expect source.contains(">{long}<") and number(sky(source), "width") > long.size * name_size / 2
 }
+
+// Whether two leaders come down the picture so close together that they'd look like one.
+fn has_merged_leaders(source: Str) -> Bool {
+  var stretches = List<(F64, F64, F64)>()
+  for leader in elements(source, "polyline").map(points_of) {
+    others = stretches.size
+    for i in 1..leader.size {
+      (x, top, bottom) = (leader[i].0, leader[i - 1].1, leader[i].1)
+      if leader[i - 1].0 != x { continue }
+      for (other_x, other_top, other_bottom) in stretches[..others] {
+        if (x - other_x).abs() < 10.0 and top < other_bottom and other_top < bottom { return true }
+      }
+
+      stretches.push((x, top, bottom))
+    }
+  }
+
+  false
+}
+
+test "a summit that shows above another has a leader of its own" {
+  source =
+    board(survey_of([add_peak("Near", at(0, 6000, 2500)), add_peak("Far", at(0, 30_000, 7500))]))
+  expect captions(source).size == 2 and not has_merged_leaders(source)
+}
