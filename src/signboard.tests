@@ -155,3 +155,13 @@ test "a summit that shows above another has a leader of its own" {
     board(survey_of([add_peak("Near", at(0, 6000, 2500)), add_peak("Far", at(0, 30_000, 7500))]))
   expect captions(source).size == 2 and not has_merged_leaders(source)
 }
+
+type Asides = List<i8> where it.size <= 12
+
+test "however summits crowd, no two leaders run together" (asides: Asides) {
+  // Each shows above the one before it, within a degree of north.
+  peaks =
+    List.filled_by(asides.size, i => add_peak("{i}", at(asides[i], 9000 + 100 * i, 3000 + 400 * i)))
+  source = board(survey_of(peaks, Arc { facing: each(0, 59, 301) }))
+  expect captions(source).size == asides.size and not has_merged_leaders(source)
+}
