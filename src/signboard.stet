@@ -19,6 +19,9 @@ const tier_tops = [270, 175]
 const label_height = 92
 const picture_top = 400
 
+// The least gap between leaders on their way down the picture.
+const lane_pitch = 16
+
 // The sky above the highest summit.
 const headroom = 40
 
@@ -84,14 +87,16 @@ fn label_width(peak: Peak) -> Int {
 
 // Neighbors are on different tiers, so they only need to be half a label apart.
 fn label_pitch(view: Panorama) -> Size {
-  claim result > 0
+  claim result >= lane_pitch
   claim every label in view.labels { label_width(label.peak) < 2 * result }
 
-  Size(view.labels.map(label => label_width(label.peak)).max() else 0) / 2 + 12
+  widest = Size(view.labels.map(label => label_width(label.peak)).max() else 0)
+  max(widest / 2 + 12, lane_pitch)
 }
 
-// The names are centered on `x`, and a leader runs from them to the summit.
-data Label { peak: Peak, x: Int, top: Int, summit_x: Int, summit_y: Int }
+// The names are centered on `x`, and a leader runs from them to the summit. It comes down the
+// picture at `lane_x`, which is beside the summit if another is on nearly the same bearing.
+data Label { peak: Peak, x: Int, top: Int, lane_x: Int, summit_x: Int, summit_y: Int }
 
 fn place_labels(view: Panorama, picture: Picture) -> List<Label> {
   // **Names point at their own summit.**
@@ -102,9 +107,16 @@ fn place_labels(view: Panorama, picture: Picture) -> List<Label> {
       and result[i].summit_y == picture.y_of(seen.offset)
   }
 
-  // **Names run from left to right,** as their summits do, so leaders don't cross.
+  // **Names run from left to right,** as their summits do.
   claim every i in 1..result.size {
     result[i - 1].x < result[i].x and result[i - 1].summit_x <= result[i].summit_x
+  }
+
+  // Leaders come down apart and in that order, and each misses its neighbors' names.
+  claim every i in 1..result.size { result[i].lane_x - result[i - 1].lane_x >= lane_pitch }
+  claim every i in 1..result.size {
+    max(label_width(result[i - 1].peak), label_width(result[i].peak))
+      < 2 * (result[i].x - result[i - 1].x)
   }
 
   // A label is on the board, and clear of the next one on its tier.
@@ -120,23 +132,25 @@ fn place_labels(view: Panorama, picture: Picture) -> List<Label> {
 
   summits = scenery.label_columns(view, picture.width)
   centers = spread(summits, label_pitch(view), picture.width)
+  lanes = spread(summits, lane_pitch, picture.width)
   List.filled_by(view.labels.size, i => Label {
     peak: view.labels[i].peak,
     x: margin + centers[i],
     top: tier_tops[i % 2],
+    lane_x: margin + lanes[i],
     summit_x: margin + summits[i],
     summit_y: picture.y_of(view.labels[i].offset),
   })
 }
 
 fn label_group(label: Label) -> Html {
-  Label { peak, x, top, summit_x, summit_y } = label
+  Label { peak, x, top, lane_x, summit_x, summit_y } = label
   """
     <g class="summit">
     <text x="{x}" y="{top + 26}" font-size="{name_size}" font-weight="bold" fill="#7a2e1d">{peak.names.local}</text>
     <text x="{x}" y="{top + 58}" font-size="{name_size}">{peak.names.visitor}</text>
     <text x="{x}" y="{top + 84}" font-size="19">{height_text(peak)}</text>
-    <polyline points="{x},{top + label_height} {x},{picture_top - 32} {summit_x},{picture_top} {summit_x},{summit_y}" fill="none" stroke="#33261a" stroke-width="1.5"/>
+    <polyline points="{x},{top + label_height} {x},{picture_top - 32} {lane_x},{picture_top} {lane_x},{summit_y - headroom / 2} {summit_x},{summit_y}" fill="none" stroke="#33261a" stroke-width="1.5"/>
     <circle cx="{summit_x}" cy="{summit_y}" r="4" fill="#7a2e1d"/>
     </g>
 
