@@ -46,3 +46,10 @@ test "a ridge doesn't join a peak that zooming has taken from under the cursor" 
   builder.press("++++r")
   expect builder.app.sketch().points.is_empty() and builder.screen.contains("Top of the ridge here")
 }
+
+test "a second ridge starts on the peak where the first one ended" {
+  // The cursor reaches Tukuche by Tab, or by the arrows.
+  builder = after("\t\tr{each("\t", "\tkj", "\t+++h----lh")} \rLink\rr")
+  expect builder.app.map.lines[7].points[1] == builder.app.map.peaks[2].spot
+  expect builder.app.sketch().points == [builder.app.map.peaks[2].spot]
+}
