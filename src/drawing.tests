@@ -1,3 +1,5 @@
+import ./app { Item }
+import ./chart
 import ./driver { after, escape }
 import ./helpers { at }
 import ./sample
@@ -52,4 +54,16 @@ test "a second ridge starts on the peak where the first one ended" {
   builder = after("\t\tr{each("\t", "\tkj", "\t+++h----lh")} \rLink\rr")
   expect builder.app.map.lines[7].points[1] == builder.app.map.peaks[2].spot
   expect builder.app.sketch().points == [builder.app.map.peaks[2].spot]
+}
+
+test "a ridge joins the peak or ridge that the cursor is exactly on, whatever is selected" {
+  selected: Item? = each(none, :line(0), :viewpoint(0), :corner(6, 0))
+  var editor = after("+++++++++").app
+  ridges = editor.map.lines.filter(line => line.kind is :ridge)
+  for spot in editor.map.peaks.map(peak => peak.spot) + ridges.flat_map(line => line.points) {
+    editor.put_cursor(chart.place_of(spot))
+    editor.selected = selected
+    start(edit editor, :ridge)
+    expect editor.sketch().points == [spot]
+  }
 }
