@@ -19,6 +19,7 @@
 - There's no ground but what's drawn, so walking the viewpoint keeps its height until it's raised or lowered.
 - A ridge or a roof runs straight from point to point, and is solid all the way down. One that's right over the viewpoint hides everything, and one that's right over a summit hides it.
 - A ridge is joined to a peak, or to another line, where they have exactly the same spot. Two peaks can't be put on one spot, and a file that has two there is refused, with their names. Removing a peak leaves its ridges.
+- A ridge that's being drawn joins the selected peak or corner in the cursor's cell, or else a peak or ridge's corner at the cursor's exact place. The cursor moves to that spot.
 - Of peaks on exactly the same bearing, the nearer comes first. A peak right at the viewpoint has no bearing, and is only on the map.
 - Each viewpoint has its own direction and width of view, from 10° to 360°. Both edges count as in view.
 - On the terminal's skyline, a summit has both names or, if there's no room, only a pin. Names never sit right over or under another summit's pin, unless they're the selected summit's and have no other place. The list has them all.

@@ -1,5 +1,6 @@
 // Drawing a ridge or a roof, a point at a time.
 import ./app { App }
+import ./chart { place_of }
 import ./questions { ask }
 import ./space { Spot, meter }
 import ./survey { Kind, Line, Name, Points }
@@ -20,15 +21,26 @@ pub fn start(edit app: App, kind: Kind) {
 
 // A ridge joins the peak or the corner that's under the cursor. Any other point needs a height.
 pub fn point_at_cursor(edit app: App) {
-  if app.sketch().kind is :ridge
-      and app.selected is some(item)
-      and item is :peak(_) | :corner(_, _)
-      and app.spot_of(item) is some(spot)
-      and app.chart.is_at_cursor(spot) {
+  if app.sketch().kind is :ridge and joint_at_cursor(app) is some(spot) {
+    app.chart.go_to(place_of(spot))
     return add_point(edit app, spot)
   }
 
   ask(edit app, :new_point)
+}
+
+// What's selected only has to be in the cursor's cell. Anything else has to be at its exact place.
+fn joint_at_cursor(app: App) -> Spot? {
+  if app.selected is some(item)
+      and item is :peak(_) | :corner(_, _)
+      and app.spot_of(item) is some(spot)
+      and app.chart.is_at_cursor(spot) {
+    return spot
+  }
+
+  ridges = app.map.lines.filter(line => line.kind is :ridge)
+  spots = app.map.peaks.map(peak => peak.spot) + ridges.flat_map(ridge => ridge.points)
+  spots.first_where(other => place_of(other) == app.chart.cursor)
 }
 
 pub fn add_point(edit app: App, spot: Spot) {
