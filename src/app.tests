@@ -29,6 +29,13 @@ test "removing another viewpoint doesn't change where the view is from" {
   expect owner.app.viewpoint().name == "Hill"
 }
 
+test "bringing back the terrace doesn't take the view off the hill" {
+  var owner = after("v d")
+  expect owner.app.map == sample_with(:remove_viewpoint(0))
+  owner.press("u")
+  expect owner.screen.contains("From Hill")
+}
+
 test "a second d doesn't remove the peak that took the first one's place" {
   expect after("\tdd").app.map.peaks.size == 7
 }
