@@ -127,6 +127,16 @@ pub fn App.attempt(edit self, change: Change) -> Bool {
   true
 }
 
+// When viewpoints come or go, the view is still from the same one, unless that one went.
+spec fn keeps_view(before: App, after: App) -> Bool {
+  viewpoint = before.map.viewpoints.get(before.standing) else return true
+  if after.map.viewpoints.size == before.map.viewpoints.size {
+    return after.standing == before.standing
+  }
+
+  after.map.viewpoints.get(after.standing) == viewpoint or not after.map.viewpoints.has(viewpoint)
+}
+
 pub fn App.remove(edit self, item: Item) {
   is_removed = @attempt(match item {
     :peak(index) => :remove_peak(index)
@@ -148,6 +158,8 @@ pub fn App.undo(edit self) {
     is_pushed(@past, old @past, @map) and is_pushed(old @future, @future, old @map)
   }
 
+  claim keeps_view(old self, self)
+
   earlier = @past.pop() else return @say("There's nothing to undo.")
   @future.push(Frozen.of(replace(edit @map, earlier.value)))
   @forget_positions()
@@ -160,6 +172,8 @@ pub fn App.redo(edit self) {
   } else {
     is_pushed(@future, old @future, @map) and is_pushed(old @past, @past, old @map)
   }
+
+  claim keeps_view(old self, self)
 
   later = @future.pop() else return @say("There's nothing to redo.")
   @past.push(Frozen.of(replace(edit @map, later.value)))
