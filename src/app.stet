@@ -138,6 +138,9 @@ spec fn keeps_view(before: App, after: App) -> Bool {
 }
 
 pub fn App.remove(edit self, item: Item) {
+  claim keeps_view(old self, self)
+
+  viewpoints = @map.viewpoints
   is_removed = @attempt(match item {
     :peak(index) => :remove_peak(index)
     :viewpoint(index) => :remove_viewpoint(index)
@@ -146,8 +149,7 @@ pub fn App.remove(edit self, item: Item) {
   })
 
   if not is_removed { return }
-  if item is :viewpoint(index) and index < @standing { @standing -= 1 }
-  @forget_positions()
+  @mend_positions(viewpoints)
   @say("Removed. Press u to undo.")
 }
 
@@ -161,8 +163,9 @@ pub fn App.undo(edit self) {
   claim keeps_view(old self, self)
 
   earlier = @past.pop() else return @say("There's nothing to undo.")
+  viewpoints = @map.viewpoints
   @future.push(Frozen.of(replace(edit @map, earlier.value)))
-  @forget_positions()
+  @mend_positions(viewpoints)
   @say("Undone. Press U to redo.")
 }
 
@@ -176,14 +179,17 @@ pub fn App.redo(edit self) {
   claim keeps_view(old self, self)
 
   later = @future.pop() else return @say("There's nothing to redo.")
+  viewpoints = @map.viewpoints
   @past.push(Frozen.of(replace(edit @map, later.value)))
-  @forget_positions()
+  @mend_positions(viewpoints)
 }
 
-// After the survey's lists have shifted, a position may name something else, or nothing.
-fn App.forget_positions(edit self) {
+// After the survey's lists have shifted, a position may name something else, or nothing. `former` is
+// the viewpoints before that.
+fn App.mend_positions(edit self, former: [Viewpoint]) {
   @selected = none
-  @standing = min(@standing, @map.viewpoints.size - 1)
+  if former.size == @map.viewpoints.size { return }
+  @standing = @map.viewpoints.find(former[@standing]) else min(@standing, @map.viewpoints.size - 1)
 }
 
 pub fn App.next_viewpoint(edit self) {
