@@ -184,8 +184,8 @@ pub fn App.redo(edit self) {
   @mend_positions(viewpoints)
 }
 
-// After the survey's lists have shifted, a position may name something else, or nothing. `former` is
-// the viewpoints before that.
+// After the survey's lists have shifted, a position may name something else, or nothing. `former`
+// is the viewpoints before that.
 fn App.mend_positions(edit self, former: [Viewpoint]) {
   @selected = none
   if former.size == @map.viewpoints.size { return }

@@ -62,3 +62,9 @@ test "a form that's accepted as it is doesn't move a peak by a centimeter" (spot
   owner.press("e\r")
   expect owner.app.question is none and owner.app.map == map
 }
+
+test "a name that's only a joiner is blank" {
+  // A Nepali keyboard has a key for this, and it draws nothing.
+  typing = after("kkkp\u{200d}\rWhite\r6000\r")
+  expect typing.app.map.peaks.size == 8 and typing.screen.contains("Local name can't be blank")
+}
