@@ -88,3 +88,26 @@ test "a height is read from sea level or from the ground" {
     expect form.height(200_000) fails _
   }
 }
+
+test "a name needs something that shows, and then keeps what doesn't" {
+  unseen = [
+    "",
+    " ",
+    "\u{ad}",
+    "\u{200b}",
+    "\u{200c}",
+    "\u{200d}",
+    "\u{2060}",
+    "\u{3164}",
+    "\u{fe0f}",
+    "\u{feff}",
+  ]
+  for first in unseen {
+    for last in unseen {
+      nothing = "{first} {last}"
+      form = Form { title: "", entries: [(:local_name, nothing), (:visitor_name, "र्{nothing}य")] }
+      expect form.name(:local_name) fails _
+      expect form.name(:visitor_name) == "र्{nothing}य"
+    }
+  }
+}
