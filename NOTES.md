@@ -26,6 +26,7 @@
 - A selected summit that's hidden is marked × where it would be, unless a pin is in that cell. The word "hidden" is left out if it would be next to a pin.
 - The signboard grows wider to hold every name in full, and doesn't name hidden summits at all.
 - The skyline's heights are scaled to fit its summits. The signboard stretches them by at most two. Snow is drawn above about 5,300 m, for looks alone.
+- A typed name that has only invisible characters counts as blank. A file that has one still opens.
 - Numbers can be typed in any script's digits. A comma can only set off thousands.
 - A signboard is written to the working folder, and replaces a file only after `y`.
 - A new map's file is created at its first change. A file that can't be read is left alone, and the program exits with 1.

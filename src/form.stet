@@ -36,8 +36,10 @@ fn Form.typed(self, field: Field) -> Str {
 }
 
 pub fn Form.name(self, field: Field) -> Name {
-  Name.of(copy @typed(field))
-    else fail Mistake { field, message: "can't be blank or have control characters" }
+  typed = @typed(field)
+  shows = typed.chars.any(char => not char.is_space() and not unicode.is_default_ignorable(char))
+  if shows and Name.of(copy typed) is some(name) { return name }
+  fail Mistake { field, message: "can't be blank or have control characters" }
 }
 
 // The result and the limits are in hundredths, which are centimeters for a length.
