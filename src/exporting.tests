@@ -42,3 +42,9 @@ test "keys don't reach the map while it asks about replacing a file" {
   untouched = after("").app
   expect io.read_text("board-terrace.svg") == signboard.svg(untouched.map, untouched.panorama())
 }
+
+test "an export can't take the file that a new map will be saved in" {
+  var owner = after("")
+  owner.export("x\t{clear_field}map\r")
+  expect not io.exists("map.svg") and owner.screen.contains("the map's own file")
+}
