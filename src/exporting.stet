@@ -41,10 +41,13 @@ pub fn carry_out(edit app: App, map_path: Path) {
 fn write(app: App, export: Export, map_path: Path) {
   claim if export.stage is not :confirmed { io.save never called }
   claim before io.save(target, _) { io.is_same_file(target, map_path) returned false }
-  claim never uses files except [io.is_same_file, io.save, io.save_new]
+  claim before io.save_new(target, _) { io.is_within(target, map_path) returned false }
+  claim never uses files except [io.is_same_file, io.is_within, io.save, io.save_new]
 
   path: Path = "./{export.stem}.svg"
-  if io.is_same_file(path, map_path) { fail IsTheMap {} }
+
+  // A new map has no file yet, so its path is compared too.
+  if io.is_same_file(path, map_path) or io.is_within(path, map_path) { fail IsTheMap {} }
 
   board = signboard.svg(app.map, app.panorama())
   if export.stage is :confirmed { io.save(path, board) } else { io.save_new(path, board) }
