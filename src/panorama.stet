@@ -92,7 +92,8 @@ spec fn is_true(
     and sighting.offset.has_bearing()
     and match sighting.status {
       :visible => viewpoint.arc.contains(sighting.offset) and is_clear(obstacles, sighting.offset)
-      :hidden(found) => is_real(found, obstacles, sighting.offset)
+      :hidden(found) =>
+        viewpoint.arc.contains(sighting.offset) and is_real(found, obstacles, sighting.offset)
       :out_of_view => not viewpoint.arc.contains(sighting.offset)
     }
 }
