@@ -81,7 +81,8 @@ fn run_on_screen(path: Path, edit state: State) -> u8 {
 
 // Keeps a map that its own file won't take.
 fn rescue(map: Survey) {
-  claim io.save_new returned _ or Console.print called
+  claim io.save_new(_, storage.to_json(map).bytes) returned _
+    or Console.print(storage.to_json(map)) called
 
   path: Path = "./unsaved-{Clock.now().ms()}.json"
   text = storage.to_json(map)

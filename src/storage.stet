@@ -29,7 +29,9 @@ pub fn MapFile.save_changes(edit self, path: Path, map: Survey) {
 
   // A changed map counts as saved just when it has been written.
   claim (@saved == map) == succeeds
-  claim if succeeds and old @saved != map { Snapshot.replace_if_unchanged returned _ }
+  claim if succeeds and old @saved != map {
+    Snapshot.replace_if_unchanged(_, path, _, _) returned _
+  }
 
   if @holds(map) { return }
 
