@@ -101,6 +101,7 @@ spec fn is_pushed(shorter: [Frozen<Survey>], longer: [Frozen<Survey>], map: Surv
 // Makes all of these changes, or fails and makes none.
 pub fn App.change(edit self, changes: [Change]) {
   claim if fails { @map == old @map }
+  claim if succeeds { @map == (old @map).after(changes) }
 
   // **A map that's replaced is kept for undo.**
   claim if @map == old @map {
@@ -109,8 +110,7 @@ pub fn App.change(edit self, changes: [Change]) {
     is_pushed(old @past, @past, old @map)
   }
 
-  var changed = @map
-  for change in changes { changed.apply(change) }
+  changed = @map.after(changes)
   if changed == @map { return }
 
   @past.push(Frozen.of(replace(edit @map, changed)))

@@ -166,6 +166,16 @@ pub fn Survey.apply(edit self, change: Change) {
   }
 }
 
+pub fn Survey.after(self, changes: [Change]) -> Survey {
+  claim if succeeds {
+    every change in changes { Survey.apply(_, change) returned _ }
+  }
+
+  var changed = self
+  for change in changes { changed.apply(change) }
+  changed
+}
+
 spec fn is_replaced(before: [Peak], after: [Peak], at: Int, names: Names, spot: Spot) -> Bool {
   after.size == before.size and every i in 0..after.size {
     if i == at { after[i].names == names and after[i].spot == spot } else { after[i] == before[i] }
