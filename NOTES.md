@@ -2,6 +2,7 @@
 
 ## Open questions
 - **Does a peak hide what's behind it when no ridge is drawn from it?** The spec names only ridges and roofs. Here it does, with sides that fall at 45°, since a board shouldn't name a summit that's straight behind a bigger mountain.
+- **Should a long ridge follow the Earth's curve between its points?** Here it runs straight, so its middle is lower above the sea than its ends suggest: by 2 cm if they're 1 km apart, 1.7 m at 10 km and 27 m at 40 km. A summit that shows only through that dip is labeled. More points make the dip smaller.
 - **Is a summit visible if the line of sight just touches a crest?** Here it's hidden, since none of it shows.
 - **What if a summit has only one name?** Both are required, so it has to be typed twice.
 

@@ -61,6 +61,16 @@ test "the curve of the Earth sinks a far summit behind a ridge" {
   expect from_terrace(survey_of([add_peak("Far", at(0, 200_000, 8000)), ridge])).names() == ""
 }
 
+test "a long ridge runs straight, and doesn't follow the curve of the Earth" {
+  // The line of sight passes at 2,379 m, and the middle of the straight ridge is at 2,373 m.
+  (west, middle, east) = (at(-20_000, 2000, 2400), at(0, 2000, 2400), at(20_000, 2000, 2400))
+  far = add_peak("Far", at(0, 20_000, 5800))
+  expect from_terrace(survey_of([far, add_line(:ridge, "Long", [west, east])])).names()
+    == "Mount Far"
+  expect from_terrace(survey_of([far, add_line(:ridge, "Long", [west, middle, east])])).names()
+    == ""
+}
+
 test "a peak that's underfoot isn't labeled, and hides nothing" {
   map = survey_of([add_peak("Here", at(0, 0, 2000)), add_peak("There", at(0, 900, 1500))])
   expect from_terrace(map).names() == "Mount There"
