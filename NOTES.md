@@ -5,6 +5,7 @@
 - **Should a long ridge follow the Earth's curve between its points?** Here it runs straight, so its middle is lower above the sea than its ends suggest: by 2 cm if they're 1 km apart, 1.7 m at 10 km and 27 m at 40 km. A summit that shows only through that dip is labeled. More points make the dip smaller.
 - **Is a summit visible if the line of sight just touches a crest?** Here it's hidden, since none of it shows.
 - **What if a summit has only one name?** Both are required, so it has to be typed twice.
+- **Should a line that's still being drawn survive Ctrl-C or a closed terminal?** Here it's dropped, however many points it has. It could be saved under a made-up name instead.
 
 ## Rules that must always hold
 1. A summit that's behind a ridge or a roof is never labeled as visible, on the screen or on the signboard.
@@ -22,14 +23,15 @@
 - A ridge is joined to a peak, or to another line, where they have exactly the same spot. Two peaks can't be put on one spot, and a file that has two there is refused, with their names. Removing a peak leaves its ridges.
 - A ridge that's being drawn joins the selected peak or corner in the cursor's cell, or else a peak or ridge's corner at the cursor's exact place. The cursor moves to that spot.
 - Of peaks on exactly the same bearing, the nearer comes first. A peak right at the viewpoint has no bearing, and is only on the map.
+- A place that's given by bearing and distance is rounded to the centimeter. So two that are typed with one bearing can come in either order, and one that's typed on the view's edge can be just outside it.
 - Each viewpoint has its own direction and width of view, from 10° to 360°. Both edges count as in view.
 - On the terminal's skyline, a summit has both names or, if there's no room, only a pin. Names never sit right over or under another summit's pin, unless they're the selected summit's and have no other place. The list has them all.
 - A selected summit that's hidden is marked × where it would be, unless a pin is in that cell. The word "hidden" is left out if it would be next to a pin.
-- The signboard grows wider to hold every name in full, and doesn't name hidden summits at all.
+- The signboard grows wider to hold every name in full, and doesn't name hidden summits at all. Leaders to summits on nearly one bearing come down side by side, and each turns in to its own dot. With three or more, one can pass over another's dot.
 - The skyline's heights are scaled to fit its summits. The signboard stretches them by at most two. Snow is drawn above about 5,300 m, for looks alone.
 - A typed name that has only invisible characters counts as blank. A file that has one still opens.
 - Numbers can be typed in any script's digits. A comma can only set off thousands.
 - A signboard is written to the working folder, and replaces a file only after `y`.
 - A new map's file is created at its first change. A file that can't be read is left alone, and the program exits with 1.
 - If the map can't be saved, or someone else has changed its file, the screen says so at the next save. At exit it's kept in unsaved-NUMBER.json, or printed if that fails too, and the exit code is 1. So is a map whose file was changed or removed after its last save, unless this run only looked at it.
-- Undo lasts for one run. A line or a move that isn't finished isn't saved.
+- Undo lasts for one run, and leaves the view on its viewpoint if that's still there. A line or a move that isn't finished isn't saved.

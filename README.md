@@ -27,36 +27,37 @@ Try these in order on the sample:
 These hold for every map and viewpoint, in calls that return. Nothing is proved about panics.
 
 **Which summits are labeled.** The screen and the signboard take their labels from one list.
-- A summit isn't labeled if any point of a drawn ridge or roof, or of a peak's own bulk, is in its line of sight. That allows for eye height and the Earth's curve.
-- Every summit in the view that nothing hides is labeled once, unless the viewpoint is right on it. What's blamed for hiding one is on the map, and is really in the way.
+- A summit isn't labeled if any point of a drawn ridge or roof, or of a peak's own bulk, is in its line of sight. That allows for eye height and the Earth's curve, and takes a ridge to run straight between its points.
+- Every summit in the view that nothing hides is labeled once, unless the viewpoint is right on it. Only a summit in the view is called hidden. What's blamed for that is on the map, and is really in the way.
 - Labels are in exact order of bearing from the left edge of the view, across north too, with the nearer first on one bearing. Each has both names and the position of one peak.
 
 **Where they go.** These proofs end at the positions that are handed to the painting code.
 - Each pin on the screen and each leader on the signboard has its own summit's position, and a later bearing is never to the left of an earlier one.
 - A visible summit has the same number on its pin and in the list, however that's scrolled.
-- The signboard's names run from left to right. Going by their estimated widths, they fit on the board and don't overlap.
+- The signboard's names run from left to right. Going by their estimated widths, they fit on the board and don't overlap. Their leaders come down the picture apart and in the same order, until they turn in to their summits.
 
 **Changes to the map.** These begin once a key has been turned into a change.
 - Each change does just what it says to the peaks, lines, viewpoints and title, and only renaming a peak alters its names.
 - A change is refused only if it would put two peaks on one spot, pull a line's corner off a peak, leave a line with one point or remove the last viewpoint. The map then stays as it was.
 - No change puts two peaks on one spot. A ridge stays on its peak until the peak, the ridge or that point is removed, and removing a peak leaves its ridges.
 - Making a change keeps the earlier map for undo, and neither undo nor redo loses one.
+- When a removal, an undo or a redo changes the number of viewpoints, the view stays on the same one, unless that one went.
 
 **Files.** These rely on what Stet's library says of its file calls.
 - Only saving the map and a confirmed export can replace a file. The export first checks that it isn't the map's.
 - A save asks to replace the file only if that's as it was last seen, and a changed map counts as saved only once it's written.
-- When the editor ends, either a last save succeeds, or a copy is written or printed.
+- When the editor ends, either a last save succeeds, or a copy of a map is written or printed.
 
 ## What's only tested
 
 - The shape of a peak's own bulk and that it never hides its own summit, where the view's edges are, and that the nearest obstruction is the one blamed.
 - That columns and heights are true to scale. Generated maps, and a board made from 1,000 peaks, are checked against separate trigonometry.
-- Painting. Tests read the SVG and the screen back, to see that names lead to their own summits, that dots are on the painted land, and that the right obstruction is marked. The width of a name on the signboard is an estimate, since the font is the printer's.
+- Painting, and where the skyline puts names and the mark for a hidden summit. Tests read the SVG and the screen back, to see that names lead to their own summits, that dots are on the painted land, and that the right obstruction is marked. The width of a name on the signboard is an estimate, since the font is the printer's.
 - The keys and forms, including that they change what's selected, that every change goes through undo, and that only `y` confirms an export.
 - That a map reads back as it was saved, and that the copy kept at exit is the latest. Saving is tried with a power cut, a full disk, two copies that save at once, and a file that's written over or removed.
 
 ## What's checked as it runs
 
-Names and the ranges of numbers are checked as they're typed or read from a file. A file is also checked for two peaks on one spot.
+Names and the ranges of numbers are checked as they're typed or read from a file. A typed name must have a character that shows. A file is also checked for two peaks on one spot.
 
 Another program's write to the map's file is looked for just before each save, so one that lands in that very instant can be lost. Copies of this program take turns.
