@@ -1,17 +1,13 @@
 # Notes
 
 ## Open questions
-- **Does a peak hide what's behind it when no ridge is drawn from it?** The spec names only ridges and roofs. Here it does, with sides that fall at 45°, since a board shouldn't name a summit that's straight behind a bigger mountain.
-- **Should a long ridge follow the Earth's curve between its points?** Here it runs straight, so its middle is lower above the sea than its ends suggest: by 2 cm if they're 1 km apart, 1.7 m at 10 km and 27 m at 40 km. A summit that shows only through that dip is labeled. More points make the dip smaller.
-- **Is a summit visible if the line of sight just touches a crest?** Here it's hidden, since none of it shows.
-- **What if a summit has only one name?** Both are required, so it has to be typed twice.
-- **Should a line that's still being drawn survive Ctrl-C or a closed terminal?** Here it's dropped, however many points it has. It could be saved under a made-up name instead.
+None.
 
 ## Rules that must always hold
 1. A summit that's behind a ridge or a roof is never labeled as visible, on the screen or on the signboard.
 2. A summit in the view that nothing hides is always labeled, and for a hidden one I can see what's really in the way.
 3. Peaks come from left to right in exact order of compass bearing, even when the view spans north.
-4. Both names stay with their own summit, whatever I move, edit or remove.
+4. A summit never has no name. Two different names both stay with their own summit, whatever I move or remove, unless I edit them.
 5. A ridge that I drew to a peak stays on that peak.
 6. My map is never lost, or written over by someone else's.
 
@@ -19,7 +15,9 @@
 - Places are in meters east and north of the map's origin, to the centimeter, out to 500 km. Heights are from -500 to 9,000 m. North is the map's, with no allowance for a magnetic compass.
 - A guest's eyes are 1.6 m above the viewpoint's ground. Far things sink with the Earth's curve, less the usual seventh for refraction.
 - There's no ground but what's drawn, so walking the viewpoint keeps its height until it's raised or lowered.
-- A ridge or a roof runs straight from point to point, and is solid all the way down. One that's right over the viewpoint hides everything, and one that's right over a summit hides it.
+- A peak's own bulk hides what's behind it, even with no ridge drawn from it. Its sides fall at 45°.
+- A summit is hidden if the line of sight just touches a crest.
+- A ridge or a roof runs straight from point to point, without following the Earth's curve, and is solid all the way down. One that's right over the viewpoint hides everything, and one that's right over a summit hides it.
 - A ridge is joined to a peak, or to another line, where they have exactly the same spot. Two peaks can't be put on one spot, and a file that has two there is refused, with their names. Removing a peak leaves its ridges.
 - A ridge that's being drawn joins the selected peak or corner in the cursor's cell, or else a peak or ridge's corner at the cursor's exact place. The cursor moves to that spot.
 - Of peaks on exactly the same bearing, the nearer comes first. A peak right at the viewpoint has no bearing, and is only on the map.
@@ -29,9 +27,11 @@
 - A selected summit that's hidden is marked × where it would be, unless a pin is in that cell. The word "hidden" is left out if it would be next to a pin.
 - The signboard grows wider to hold every name in full, and doesn't name hidden summits at all. Leaders to summits on nearly one bearing come down side by side, and each turns in to its own dot. With three or more, one can pass over another's dot.
 - The skyline's heights are scaled to fit its summits. The signboard stretches them by at most two. Snow is drawn above about 5,300 m, for looks alone.
+- Either of a peak's names can be left blank, but not both. A summit with a blank name, or with two that are exactly the same, has one name. That's shown once wherever the summit is named, and `e` opens it in Local name.
 - A typed name that has only invisible characters counts as blank. A file that has one still opens.
 - Numbers can be typed in any script's digits. A comma can only set off thousands.
 - A signboard is written to the working folder, and replaces a file only after `y`.
 - A new map's file is created at its first change. A file that can't be read is left alone, and the program exits with 1.
 - If the map can't be saved, or someone else has changed its file, the screen says so at the next save. At exit it's kept in unsaved-NUMBER.json, or printed if that fails too, and the exit code is 1. So is a map whose file was changed or removed after its last save, unless this run only looked at it.
-- Undo lasts for one run, and leaves the view on its viewpoint if that's still there. A line or a move that isn't finished isn't saved.
+- Undo lasts for one run, and leaves the view on its viewpoint if that's still there.
+- A line or a move that isn't finished isn't saved, so Ctrl-C or a closed terminal drops it.

@@ -22,6 +22,8 @@ Try these in order on the sample:
 | `r`, `Tab`, `Space`, `Enter`, `White ridge` `Enter` | Draws a ridge to the next peak. `o` draws a roof in the same way. |
 | `x`, `Enter` | Writes board-hill.svg. |
 
+Give a ridge a point at least every 10 km. It runs straight between its points while the Earth curves, and that keeps the dip in its middle under 2 m.
+
 ## What's proved
 
 These hold for every map and viewpoint, in calls that return. Nothing is proved about panics.

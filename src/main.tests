@@ -54,6 +54,16 @@ test "the last change is saved however the program ends" {
   expect saved_facing() == 10
 }
 
+test "a line that's still being drawn is dropped by Ctrl-C or a closed terminal" {
+  run_as_written()
+  Stdin.after(1s, ".\tr\t ")
+  if each(true, false) { Stdin.after(2s, "\x03") } else { Signals.after(2s, :hup) }
+
+  _ = main()
+  expect Stdout.out.contains("2 points") and saved_facing() == 10
+  expect open("lodge.json", true).app.map.lines == sample.ghorepani().lines
+}
+
 test "a file that isn't a valid map is left alone" {
   good = storage.to_json(sample.ghorepani())
   damaged: Text = each(
