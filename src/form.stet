@@ -2,7 +2,7 @@
 import unicode
 import ./measures { meters }
 import ./space { Coordinate, Height, Spot }
-import ./survey { Name }
+import ./survey { Name, looks_blank }
 
 pub table Field | label: Str {
   plain_name    | "Name"
@@ -37,8 +37,7 @@ fn Form.typed(self, field: Field) -> Str {
 
 pub fn Form.name(self, field: Field) -> Name {
   typed = @typed(field)
-  shows = typed.chars.any(char => not char.is_space() and not unicode.is_default_ignorable(char))
-  if shows and Name.of(copy typed) is some(name) { return name }
+  if not looks_blank(typed) and Name.of(copy typed) is some(name) { return name }
   fail Mistake { field, message: "can't be blank or have control characters" }
 }
 

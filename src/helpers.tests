@@ -10,7 +10,11 @@ pub fn at(east: Int, north: Int, height: Int) -> Spot {
 }
 
 pub fn add_peak(name: Str, spot: Spot) -> Change {
-  :add_peak(Peak { names: Names { local: "{name} Himal", visitor: "Mount {name}" }, spot })
+  add_named_peak("{name} Himal", "Mount {name}", spot)
+}
+
+pub fn add_named_peak(local: Str, visitor: Str, spot: Spot) -> Change {
+  :add_peak(Peak { names: Names { local: copy local, visitor: copy visitor }, spot })
 }
 
 pub fn add_line(kind: Kind, name: Str, points: [Spot]) -> Change {

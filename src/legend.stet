@@ -74,7 +74,7 @@ fn draw_row(edit frame: Frame, row: Int, sighting: Sighting, number: Int, is_sel
   // A height gives way to long names, but the reason why a summit can't be seen doesn't.
   full = frame.columns - names_column
   has_note = sighting.status is not :visible
-    or tui.display_width(sighting.peak.names.both()) + note.size < full
+    or tui.display_width(sighting.peak.names.joined()) + note.size < full
   room = if has_note { full - note.size - 1 } else { full }
   if room < 5 { return }
 
@@ -86,6 +86,8 @@ fn draw_row(edit frame: Frame, row: Int, sighting: Sighting, number: Int, is_sel
 pub fn fitted(names: survey.Names, columns: Int) -> Text {
   require columns >= 5
 
+  if names.shown() is [only] { return tui.truncate(only, columns) }
+
   room = columns - 3
   local = tui.truncate(names.local, max(room / 2, room - tui.display_width(names.visitor)))
   "{tui.truncate(names.visitor, room - tui.display_width(local))} / {local}"
@@ -95,3 +97,5 @@ expect fitted(survey.Names { local: "Sagarmatha", visitor: "Everest" }, 20)
   == "Everest / Sagarmatha"
 
 expect fitted(survey.Names { local: "Sagarmatha", visitor: "Everest" }, 13) == "Ever… / Saga…"
+expect fitted(survey.Names { local: "Lhotse", visitor: "Lhotse" }, 6) == "Lhotse"
+expect fitted(survey.Names { local: "Lhotse", visitor: "Lhotse" }, 5) == "Lhot…"

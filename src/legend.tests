@@ -13,13 +13,13 @@ test "however the list is scrolled, a row has one summit's number and names" (
   draw(edit frame, map, view, selected.index)
 
   lines = frame.text().lines().map(line => copy line)
-  expect lines.size == 7 and lines.any(line => line.contains(selected.peak.names.both()))
-  first = view.sightings.find_where(sighting => lines[0].contains(sighting.peak.names.both()))
+  expect lines.size == 7 and lines.any(line => line.contains(selected.peak.names.joined()))
+  first = view.sightings.find_where(sighting => lines[0].contains(sighting.peak.names.joined()))
     else panic("the first row has no names")
   for row, line in lines {
     sighting = view.sightings[first + row]
     number = view.labels.find(sighting).map(i => i + 1)
-    expect line.contains(sighting.peak.names.both()) and line.trim().cut(' ').0.to_int() == number
+    expect line.contains(sighting.peak.names.joined()) and line.trim().cut(' ').0.to_int() == number
     expect line.ends_with("hidden") == (sighting.status is :hidden(_))
     expect line.ends_with("off view") == (sighting.status is :out_of_view)
     expect frame.runs()[row].any(run => run.style.reverse) == (sighting == selected)

@@ -18,7 +18,7 @@ test "a peak needs both names and a possible height, and a mistake can be mended
   typing.press("White\r")
   expect typing.screen.contains("from -500 to 9,000") and typing.app.map == sample.ghorepani()
   typing.press("{clear_field}6000\r")
-  expect typing.app.map.peaks[8].names.both() == "White / Seto"
+  expect typing.app.map.peaks[8].names.joined() == "White / Seto"
 }
 
 test "editing one name leaves the other, and the peak's exact place" {

@@ -147,12 +147,24 @@ fn label_group(label: Label) -> Html {
   Label { peak, x, top, lane_x, summit_x, summit_y } = label
   """
     <g class="summit">
-    <text x="{x}" y="{top + 26}" font-size="{name_size}" font-weight="bold" fill="#7a2e1d">{peak.names.local}</text>
-    <text x="{x}" y="{top + 58}" font-size="{name_size}">{peak.names.visitor}</text>
-    <text x="{x}" y="{top + 84}" font-size="19">{height_text(peak)}</text>
+    {name_lines(label)}<text x="{x}" y="{top + 84}" font-size="19">{height_text(peak)}</text>
     <polyline points="{x},{top + label_height} {x},{picture_top - 32} {lane_x},{picture_top} {lane_x},{summit_y - headroom / 2} {summit_x},{summit_y}" fill="none" stroke="#33261a" stroke-width="1.5"/>
     <circle cx="{summit_x}" cy="{summit_y}" r="4" fill="#7a2e1d"/>
     </g>
+
+    """
+}
+
+// A single name takes the lower line, so that there's no gap above the height and the leader.
+fn name_lines(label: Label) -> Html {
+  (names, x, y) = (label.peak.names.shown(), label.x, label.top + 58)
+  first: Html = """
+    <text x="{x}" y="{y - 32 * (names.size - 1)}" font-size="{name_size}" font-weight="bold" fill="#7a2e1d">{names[0]}</text>
+
+    """
+  second = names.get(1) else return first
+  """
+    {first}<text x="{x}" y="{y}" font-size="{name_size}">{second}</text>
 
     """
 }

@@ -1,5 +1,7 @@
 import ./compass { Arc }
-import ./helpers { add_peak, at, bearing_of, elevation_of, is_in_column, scattered, survey_of }
+import ./helpers {
+  add_named_peak, add_peak, at, bearing_of, elevation_of, is_in_column, scattered, survey_of,
+}
 import ./sample
 import ./survey { Names }
 
@@ -96,6 +98,16 @@ test "names run from left to right, and each one's leader ends on its own summit
     expect is_in_column(bearing_of(peak.spot), arc, dot_x - left, width)
     expect (F64(dot_y) - Picture.new(view, width).y(elevation_of(peak.spot))).abs() < 1.0
   }
+}
+
+test "a single name is written once, right above its height and its leader" {
+  spot = at(0, 9000, 5000)
+  one = board(survey_of([add_named_peak("Lhotse", "Lhotse", spot)]))
+  two = board(survey_of([add_named_peak("ल्होत्से", "Lhotse", spot)]))
+  expect captions(one) == ["Lhotse | 5,000 m"]
+  expect elements(one, "polyline") == elements(two, "polyline")
+  expect elements(one, "text")[2..4].map(text => number(text, "y"))
+    == elements(two, "text")[3..5].map(text => number(text, "y"))
 }
 
 test "each dot is on a painted summit" {

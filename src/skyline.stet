@@ -165,7 +165,7 @@ fn place_pins(view: Panorama, scale: Scale, width: Columns, selected: Size?) -> 
 }
 
 // Every visible summit gets a pin, which is its number in the list if that fits. Then as many as
-// have room get both of their names, the selected one first. `hidden` is a hidden summit's mark.
+// have room get all of their names, the selected one first. `hidden` is a hidden summit's mark.
 fn draw_labels(edit frame: Frame, placed: [Pin], hidden: Area?) {
   pins = placed.sorted_by(pin => (not pin.is_selected, pin.row))
   var taken = pins.map(pin => pin.area())
@@ -199,12 +199,13 @@ fn is_ambiguous(names: Area, pin: Pin, pins: [Pin]) -> Bool {
 // The pins get their names in turn.
 fn find_room(pins: [Pin], turn: Size, taken: [Area], hidden: Area?, columns: Int) -> Area? {
   (pin, waiting) = (pins[turn], pins[turn + 1..])
-  names = pin.label.peak.names
-  width = min(max(tui.display_width(names.local), tui.display_width(names.visitor)), columns)
+  names = pin.label.peak.names.shown()
+  widest = names.map(name => tui.display_width(name)).max() else panic("a summit has a name")
+  width = min(widest, columns)
   var places = List<Area>()
-  for top in reverse 0..pin.row - 1 {
+  for top in reverse 0..=pin.row - names.size {
     for left in [pin.column - width / 2, pin.column, pin.column - width + 1] {
-      area = Area { left: left.clamp(0, columns - width), top, width, height: 2 }
+      area = Area { left: left.clamp(0, columns - width), top, width, height: names.size }
       line = leader(pin, area)
       if taken.any(other => other.touches(area) or other.touches(line)) { continue }
       if hidden is some(mark) and mark.adjoins(area) { continue }
@@ -222,8 +223,8 @@ fn find_room(pins: [Pin], turn: Size, taken: [Area], hidden: Area?, columns: Int
 }
 
 fn draw_names(edit frame: Frame, pin: Pin, area: Area) {
-  names = pin.label.peak.names
-  for i, (name, style) in [(names.local, local_style), (names.visitor, visitor_style)] {
+  for i, name in pin.label.peak.names.shown() {
+    style = [local_style, visitor_style][i]
     text = tui.truncate(name, area.width)
 
     // The shorter name slides along to stay over the leader.

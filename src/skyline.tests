@@ -1,5 +1,6 @@
 import ./helpers {
-  add_line, add_peak, at, bearing_of, cells_where, elevation_of, is_in_column, scattered, survey_of,
+  add_line, add_named_peak, add_peak, at, bearing_of, cells_where, elevation_of, is_in_column,
+  scattered, survey_of,
 }
 import ./sample
 import ./survey { Peak }
@@ -22,6 +23,15 @@ test "summits either side of north are drawn there, under their own names" {
     "           ▆▂              ▂▆",
     "          ▅██▂            ▂██▅",
   ]
+}
+
+test "a single name takes one row, right above its pin" {
+  peaks = [
+    add_named_peak("Lhotse", "Lhotse", at(3000, 9000, 4000)),
+    add_peak("A", at(-3000, 9000, 4000)),
+  ]
+  expect picture(survey_of(peaks, Arc { width: 90 }), 0, (40, 10)).lines().first_items(3)
+    == ["        A Himal", "        Mount A          Lhotse", "           1                2"]
 }
 
 test "a large skyline names just the summits that are visible" {
@@ -76,13 +86,17 @@ fn pins_under(lines: [Str], name: Str) -> List<(Int, Int)> {
   found
 }
 
-// Both of a summit's names are shown or neither is, and the only pin that they lead to is its own.
+// All of a summit's names are shown once or none is, and the only pin that they lead to is its own.
 fn expect_true_names(text: Str, view: Panorama, peak: Peak, columns: Int) {
   lines = text.lines()
   expect text.contains(peak.names.local) == text.contains(peak.names.visitor)
   (_, name_row) = place_of(lines, peak.names.visitor) else return
-  expect place_of(lines, peak.names.local)?.1 == name_row - 1
-  expect not cells_around(lines, peak.names.local).any(is_pin)
+  rows_above = if peak.names.local == peak.names.visitor { 0 } else { 1 }
+  expect place_of(lines, peak.names.local)?.1 == name_row - rows_above
+  expect text.count(peak.names.visitor) == 1
+
+  // What's under the lower name, which may be the only one, is read next.
+  expect not cells_around(lines, peak.names.local, [-1, rows_above]).any(is_pin)
 
   pins = pins_under(lines, peak.names.visitor)
   expect pins.size == 1
@@ -101,6 +115,18 @@ test "names lead down to one pin, which is on their own summit" (seed: u64, arc:
   (map, columns, rows) = (scattered(seed, arc), each(80, 200), each(9, 24))
   view = Panorama.new(map, map.viewpoints[0])
   text = picture(map, 0, (columns, rows))
+  for peak in map.peaks { expect_true_names(text, view, peak, columns) }
+}
+
+test "so do single names, among double ones" (seed: u64, arc: Arc) {
+  var map = scattered(seed, arc)
+  for i in 0..map.peaks.size by 2 {
+    name = copy map.peaks[i].names.visitor
+    map.apply(:rename_peak(i, survey.Names { local: name, visitor: name }))
+  }
+
+  (view, columns) = (Panorama.new(map, map.viewpoints[0]), each(80, 200))
+  text = picture(map, 0, (columns, each(9, 24)))
   for peak in map.peaks { expect_true_names(text, view, peak, columns) }
 }
 
@@ -170,10 +196,11 @@ test "the mark for a hidden summit doesn't take a visible one's place" {
 
 fn is_pin(char: Char) -> Bool { char == '▾' or char.is_digit() }
 
-// The cells just above and just below this text, short of the compass scale.
-fn cells_around(lines: [Str], text: Str) -> List<Char> {
+// The cells just above and just below this text, or `steps` rows down, short of the compass scale.
+fn cells_around(lines: [Str], text: Str, steps: [Int; 2] = [-1, 1]) -> List<Char> {
   (left, row) = place_of(lines, text) else return []
-  [row - 1, row + 1]
+  steps
+    .map(step => row + step)
     .filter(other => 0 <= other < lines.size - 1)
     .flat_map(other => List.filled_by(text.size, i => cell(lines, left + i, other)))
 }

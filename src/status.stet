@@ -18,7 +18,7 @@ pub fn describe(map: Survey, view: Panorama, item: Item) -> (Text, Text) {
   match item {
     :peak(index) => {
       peak = map.peaks[index]
-      ("▲ {peak.names.both()}, {meters(peak.spot.height)} m", visibility(map, view, index))
+      ("▲ {peak.names.joined()}, {meters(peak.spot.height)} m", visibility(map, view, index))
     }
     :viewpoint(index) => {
       viewpoint = map.viewpoints[index]
@@ -53,6 +53,6 @@ fn visibility(map: Survey, view: Panorama, peak: Size) -> Text {
 fn cause_name(map: Survey, cause: Cause) -> Text {
   match cause {
     :line(i) => map.lines[i].name
-    :peak(i) => map.peaks[i].names.both()
+    :peak(i) => map.peaks[i].names.joined()
   }
 }

@@ -1,4 +1,4 @@
-import ./helpers { add_line, add_peak, at, survey_of }
+import ./helpers { add_line, add_named_peak, add_peak, at, survey_of }
 
 test "only a labeled summit is called visible, and a hidden one names its own obstruction" {
   map = survey_of([
@@ -19,4 +19,15 @@ test "only a labeled summit is called visible, and a hidden one names its own ob
     "Hidden by Mount Near / Near Himal, 5.0 km away and 1.0 km too high. b shows where.",
     "Hidden by Shed, 14 m away and 2.4 m too high. b shows where.",
   ]
+}
+
+test "a single name is given once, for the summit and for what it hides" {
+  map = survey_of([
+    add_named_peak("Lhotse", "Lhotse", at(0, 5000, 4000)),
+    add_peak("Behind", at(0, 10_000, 4000)),
+  ])
+
+  view = Panorama.new(map, map.viewpoints[0])
+  expect describe(map, view, :peak(0)).0 == "▲ Lhotse, 4,000 m"
+  expect describe(map, view, :peak(1)).1.starts_with("Hidden by Lhotse, 5.0 km away")
 }

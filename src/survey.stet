@@ -10,10 +10,30 @@ fn is_name(text: Str) -> Bool {
   not unicode.trim(text).is_empty() and not text.chars.any(char => char.is_unsafe_to_print())
 }
 
-// The two names are one value, so that no code can carry one of them off without the other.
+// Whether none of it shows. Forms take such a name to be missing, but an older file may have one.
+pub fn looks_blank(text: Str) -> Bool {
+  text.chars.all(char => char.is_space() or unicode.is_default_ignorable(char))
+}
+
+// The two names are one value, so that no code can carry one of them off without the other. A
+// summit with one name has it as both.
 pub data Names { local: Name, visitor: Name }
 
-pub fn Names.both(self) -> Text { "{@visitor} / {@local}" }
+// What a guest reads: the one name, or the local name and then the visitor's.
+pub fn Names.shown(self) -> List<Name> {
+  // **Each name is shown once.**
+  claim result == [@local] or result == [@visitor] or result == [@local, @visitor]
+  claim every name in [@local, @visitor] {
+    looks_blank(name) or result.count(other => other == name) == 1
+  }
+
+  claim if result.size == 2 { not looks_blank(@local) and not looks_blank(@visitor) }
+
+  if @local == @visitor or looks_blank(@visitor) { return [@local] }
+  if looks_blank(@local) { [@visitor] } else { [@local, @visitor] }
+}
+
+pub fn Names.joined(self) -> Text { @shown().reversed().join(" / ") }
 
 pub data Peak { names: Names, spot: Spot }
 

@@ -47,3 +47,14 @@ test "a name can be in any script, but not blank" {
   expect is_name("माछापुच्छ्रे") and is_name("K2")
   expect not is_name(each("", " ", "\u{3000}", "a\nb", "\x1b[2J"))
 }
+
+test "a summit has one name if its two are exactly the same, or one of them can't be seen" {
+  (local, visitor, joined): (Text, Text, Text) = each(
+    ("Lhotse", "Lhotse", "Lhotse"),
+    ("\u{200d}", "Lhotse", "Lhotse"),
+    ("Lhotse", "\u{200d}", "Lhotse"),
+    ("lhotse", "Lhotse", "Lhotse / lhotse"),
+  )
+
+  expect Names { local, visitor }.joined() == joined
+}
