@@ -28,6 +28,7 @@ None.
 - The signboard grows wider to hold every name in full, and doesn't name hidden summits at all. Leaders to summits on nearly one bearing come down side by side, and each turns in to its own dot. With three or more, one can pass over another's dot.
 - The skyline's heights are scaled to fit its summits. The signboard stretches them by at most two. Snow is drawn above about 5,300 m, for looks alone.
 - Either of a peak's names can be left blank, but not both. A summit with a blank name, or with two that are exactly the same, has one name. That's shown once wherever the summit is named, and `e` opens it in Local name.
+- In a form, Enter goes on to the next blank field, even a name that can stay blank, and finishes when there's none.
 - A typed name that has only invisible characters counts as blank. A file that has one still opens.
 - Numbers can be typed in any script's digits. A comma can only set off thousands.
 - A signboard is written to the working folder, and replaces a file only after `y`.

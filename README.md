@@ -18,7 +18,7 @@ Try these in order on the sample:
 | `w`, `]`, `Esc` | Picks up the viewpoint and lifts it a meter, so that Gurja Himal appears. Then puts it back. |
 | `v` | Goes up the hill, where all eight summits show. |
 | `g`, `0` `Enter`, `30000` `Enter` | Sends the cursor 30 km due north. The arrows move it too. |
-| `p`, `Seto Chuli` `Enter`, `White Peak` `Enter`, `6500` `Enter` | Places a peak there. |
+| `p`, `Seto Chuli` `Enter`, `White Peak` `Enter`, `6500` `Enter` | Places a peak there. If it has only one name, leave either blank. |
 | `r`, `Tab`, `Space`, `Enter`, `White ridge` `Enter` | Draws a ridge to the next peak. `o` draws a roof in the same way. |
 | `x`, `Enter` | Writes board-hill.svg. |
 

@@ -3,7 +3,7 @@ import extra/term_ui as ui
 import extra/tui { Style }
 import ./app { App }
 import ./exporting { Export }
-import ./form { Form, Mistake }
+import ./form { Form, Mistake, NoName }
 import ./keys
 import ./questions
 import ./survey { Refusal }
@@ -80,6 +80,10 @@ fn submit(edit app: App, question: questions.Question) {
       Mistake(mistake) => {
         ui.focus(mistake.field.name)
         "{mistake.field.label} {mistake.message}."
+      }
+      NoName(_) => {
+        ui.focus(form.Field.local_name.name)
+        "A peak needs a name. Fill in either one, or both."
       }
       Refusal(refusal) => refusal.message
     }

@@ -2,7 +2,7 @@
 import unicode
 import ./measures { meters }
 import ./space { Coordinate, Height, Spot }
-import ./survey { Name, looks_blank }
+import ./survey { Name, Names, looks_blank }
 
 pub table Field | label: Str {
   plain_name    | "Name"
@@ -18,6 +18,7 @@ pub table Field | label: Str {
 }
 
 pub data Mistake { field: Field, message: Text }
+pub data NoName {}
 pub data Form { title: Text, entries: List<(Field, Text)>, problem: Text = "" }
 
 pub fn spot_entries(east: Coordinate, north: Coordinate, height: Height?) -> List<(Field, Text)> {
@@ -26,6 +27,12 @@ pub fn spot_entries(east: Coordinate, north: Coordinate, height: Height?) -> Lis
     (:east, meters(east)),
     (:north, meters(north)),
   ]
+}
+
+// A single name goes in Local name alone, so that correcting it doesn't make two.
+pub fn name_entries(names: Names) -> List<(Field, Text)> {
+  shown = names.shown()
+  [(:local_name, shown[0]), (:visitor_name, if shown is [_, visitor] { visitor } else { "" })]
 }
 
 pub fn Form.has(self, field: Field) -> Bool { @entries.any(entry => entry.0 == field) }
@@ -39,6 +46,31 @@ pub fn Form.name(self, field: Field) -> Name {
   typed = @typed(field)
   if not looks_blank(typed) and Name.of(copy typed) is some(name) { return name }
   fail Mistake { field, message: "can't be blank or have control characters" }
+}
+
+// A peak's names, of which one may be left blank.
+pub fn Form.names(self) -> Names {
+  spec local = @typed(:local_name)
+  spec visitor = @typed(:visitor_name)
+
+  // **A summit never has no name,** and none that's typed is dropped or put in the other's place.
+  claim (fails NoName) == (looks_blank(local) and looks_blank(visitor))
+  claim if succeeds {
+    result.local == (if looks_blank(local) { visitor } else { local })
+      and result.visitor == (if looks_blank(visitor) { local } else { visitor })
+  }
+
+  match (@name_if_any(:local_name), @name_if_any(:visitor_name)) {
+    (some(first), some(second)) => Names { local: first, visitor: second }
+    (some(only), none) | (none, some(only)) => Names { local: only, visitor: only }
+    (none, none) => fail NoName {}
+  }
+}
+
+fn Form.name_if_any(self, field: Field) -> Name? {
+  typed = @typed(field)
+  if looks_blank(typed) { return none }
+  Name.of(copy typed) else fail Mistake { field, message: "can't have control characters" }
 }
 
 // The result and the limits are in hundredths, which are centimeters for a length.
@@ -109,6 +141,12 @@ test "a name needs something that shows, and then keeps what doesn't" {
       form = Form { title: "", entries: [(:local_name, nothing), (:visitor_name, "र्{nothing}य")] }
       expect form.name(:local_name) fails _
       expect form.name(:visitor_name) == "र्{nothing}य"
+      expect form.names() == Names { local: "र्{nothing}य", visitor: "र्{nothing}य" }
     }
   }
+}
+
+test "a name with a control character is refused, and not taken for blank" {
+  form = Form { title: "", entries: [(:local_name, "Seto"), (:visitor_name, "Whi\x01te")] }
+  expect form.names() fails Mistake { field: :visitor_name, .. }
 }

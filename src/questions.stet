@@ -3,9 +3,9 @@ import ./app { App, Item }
 import ./chart { Place }
 import ./drawing
 import ./exporting { Export }
-import ./form { Form, Mistake, spot_entries }
+import ./form { Form, Mistake, name_entries, spot_entries }
 import ./space { Coordinate, Spot }
-import ./survey { Names, Peak, Viewpoint }
+import ./survey { Peak, Viewpoint }
 
 pub type Purpose = new_peak | new_viewpoint | new_point | new_line | revise(Item) | go_to | export
 pub data Question { purpose: Purpose, form: Form }
@@ -43,11 +43,7 @@ fn form_for(app: App, purpose: Purpose) -> Form {
     }
     :revise(:peak(index)) => {
       peak = app.map.peaks[index]
-      with_spot(
-        "Peak",
-        [(:local_name, peak.names.local), (:visitor_name, peak.names.visitor)],
-        peak.spot,
-      )
+      with_spot("Peak", name_entries(peak.names), peak.spot)
     }
     :revise(:viewpoint(index)) => {
       viewpoint = app.map.viewpoints[index]
@@ -79,7 +75,7 @@ pub fn answer(edit app: App, question: Question) {
   (filled, ground) = (question.form, app.viewpoint().spot.height)
   match question.purpose {
     :new_peak => {
-      app.change([:add_peak(Peak { names: names_in(filled), spot: filled.spot(ground) })])
+      app.change([:add_peak(Peak { names: filled.names(), spot: filled.spot(ground) })])
       app.select(:peak(app.map.peaks.size - 1))
     }
     :new_viewpoint => {
@@ -111,15 +107,11 @@ pub fn answer(edit app: App, question: Question) {
 fn revisions(app: App, item: Item, filled: Form) -> List<survey.Change> {
   ground = app.viewpoint().spot.height
   match item {
-    :peak(index) => [:rename_peak(index, names_in(filled)), :move_peak(index, filled.spot(ground))]
+    :peak(index) => [:rename_peak(index, filled.names()), :move_peak(index, filled.spot(ground))]
     :viewpoint(index) => [:set_viewpoint(index, revised(app.map.viewpoints[index], filled, ground))]
     :corner(line, point) => [:move_corner(app.map.lines[line].points[point], filled.spot(ground))]
     :line(index) => [:rename_line(index, filled.name(:plain_name))]
   }
-}
-
-fn names_in(filled: Form) -> Names {
-  Names { local: filled.name(:local_name), visitor: filled.name(:visitor_name) }
 }
 
 fn revised(viewpoint: Viewpoint, filled: Form, ground: space.Height) -> Viewpoint {

@@ -1,6 +1,10 @@
+import json
 import ./driver { Driver, after, clear_field, edited, escape, sample_with }
 import ./helpers { add_line, add_peak, at, survey_of }
 import ./sample
+import ./signboard
+import ./storage
+import ./survey { Names, Survey }
 
 test "a peak is placed by bearing and distance, and labeled at once" {
   done = after("g0\r30,000\rpSeto Chuli\rWhite Peak\r6500\r")
@@ -12,10 +16,10 @@ test "a peak is placed by bearing and distance, and labeled at once" {
   expect done.screen.contains("3   0.0° White Peak / Seto Chuli") and done.app.question is none
 }
 
-test "a peak needs both names and a possible height, and a mistake can be mended" {
-  var typing = after("kkkpSeto\r\r12000\r")
-  expect typing.screen.contains("Visitor name can't be blank")
-  typing.press("White\r")
+test "a peak needs a name and a possible height, and a mistake can be mended" {
+  var typing = after("kkkp\r\r12000\r")
+  expect typing.screen.contains("A peak needs a name")
+  typing.press("Seto\rWhite\r")
   expect typing.screen.contains("from -500 to 9,000") and typing.app.map == sample.ghorepani()
   typing.press("{clear_field}6000\r")
   expect typing.app.map.peaks[8].names.joined() == "White / Seto"
@@ -65,6 +69,56 @@ test "a form that's accepted as it is doesn't move a peak by a centimeter" (spot
 
 test "a name that's only a joiner is blank" {
   // A Nepali keyboard has a key for this, and it draws nothing.
-  typing = after("kkkp\u{200d}\rWhite\r6000\r")
-  expect typing.app.map.peaks.size == 8 and typing.screen.contains("Local name can't be blank")
+  typing = after("kkkp\r\u{200d}\r6000\r")
+  expect typing.screen.contains("New peak") and typing.screen.contains("needs a name")
+  expect typing.app.map == sample.ghorepani()
+}
+
+test "either name can be left blank, and the peak has the other alone" {
+  typed = each("Lotse\r", "\rLotse", "\u{200d}\rLotse", "Lotse\r\u{200d}", "Lotse\r Lotse ")
+  done = after("g0\r30000\rp{typed}\r6500\r")
+  expect done.app.map.peaks[8].names == Names { local: "Lotse", visitor: "Lotse" }
+  expect done.screen.contains("▲ Lotse, 6,500 m")
+}
+
+test "editing can take away either name, but not both" {
+  expect edited(:peak(7), "e{clear_field}\r")
+    == sample_with(:rename_peak(7, Names { local: "Fishtail", visitor: "Fishtail" }))
+  expect edited(:peak(7), "e\t{clear_field}\r").peaks[7].names.shown() == ["माछापुच्छ्रे"]
+  expect edited(:peak(7), "e{clear_field}\t{clear_field}\r") == sample.ghorepani()
+}
+
+test "correcting a single name leaves one name" {
+  var owner = after("g0\r30000\rp\rLotse\r6500\re")
+  expect owner.app.question?.form.entries.first_items(2)
+    == [(:local_name, "Lotse"), (:visitor_name, "")]
+  owner.press("{clear_field}Lhotse\r\r")
+
+  for map in [owner.app.map, json.decode_saved<Survey>(storage.to_json(owner.app.map))] {
+    var reader = Driver.new(map)
+    reader.app.select(:peak(8))
+    reader.press("")
+
+    // It's on the skyline, in the list and in the status line.
+    rows = reader.screen.lines().filter(row => row.contains("Lhotse"))
+    expect rows.map(row => row.count("Lhotse")) == [1, 1, 1] and not rows[1].contains("/")
+    board = signboard.svg(map, reader.app.panorama())
+    expect board.count("Lhotse") == 1 and not (board + reader.screen).contains("Lotse")
+  }
+}
+
+test "a name that was saved twice is one name, and can be given a second" {
+  saved = """
+    \{"title": "Old", "viewpoints": [\{"name": "Terrace", "arc": \{"facing": 0, "width": 120},
+      "spot": \{"east_cm": 0, "north_cm": 0, "height_cm": 287000}}], "lines": [],
+      "peaks": [\{"names": \{"local": "Lhotse", "visitor": "Lhotse"},
+      "spot": \{"east_cm": 0, "north_cm": 3000000, "height_cm": 650000}}]}
+    """
+  var owner = Driver.new(json.decode_saved<Survey>(saved))
+  owner.press("\t")
+  expect owner.screen.contains("▲ Lhotse, 6,500 m") and owner.screen.count("Lhotse") == 3
+  owner.press("e{clear_field}ल्होत्से\tLhotse\r")
+  expect owner.screen.contains("▲ Lhotse / ल्होत्से, 6,500 m") and owner.screen.count("ल्होत्से") == 3
+  owner.press("u\t")
+  expect owner.screen.count("Lhotse") == 3 and not owner.screen.contains("ल्होत्से")
 }
