@@ -28,6 +28,13 @@ pub fn survey_of(changes: [Change], arc: Arc = Arc {}) -> Survey {
   map
 }
 
+// The terrace is at the origin, 2,870 m up, as it is in the owner's reports.
+pub fn lodge_with(changes: [Change]) -> Survey {
+  survey_of(
+    [Change.set_viewpoint(0, Viewpoint { name: "Terrace", spot: at(0, 0, 2870) })] + changes
+  )
+}
+
 // Thirty peaks all round the terrace, in no order, and lines that hide some of them. No name is
 // part of another, or has a digit that could be taken for a pin.
 pub fn scattered(seed: u64, arc: Arc) -> Survey {

@@ -1,6 +1,7 @@
 import ./compass { Arc }
 import ./helpers {
-  add_named_peak, add_peak, at, bearing_of, elevation_of, is_in_column, scattered, survey_of,
+  add_named_peak, add_peak, at, bearing_of, elevation_of, is_in_column, lodge_with, scattered,
+  survey_of,
 }
 import ./sample
 import ./survey { Names }
@@ -176,4 +177,75 @@ test "however summits crowd, no two leaders run together" (asides: Asides) {
     List.filled_by(asides.size, i => add_peak("{i}", at(asides[i], 9000 + 100 * i, 3000 + 400 * i)))
   source = board(survey_of(peaks, Arc { facing: each(0, 59, 301) }))
   expect captions(source).size == asides.size and not has_merged_leaders(source)
+}
+
+type Place = (F64, F64)
+
+fn distance_to_piece(place: Place, from: Place, to: Place) -> F64 {
+  (run, fall) = (to.0 - from.0, to.1 - from.1)
+  (across, down) = (place.0 - from.0, place.1 - from.1)
+  if from == to { return across.hypot(down) }
+  along = ((across * run + down * fall) / (run * run + fall * fall)).clamp(0.0, 1.0)
+  (across - along * run).hypot(down - along * fall)
+}
+
+fn is_within(reach: F64, place: Place, line: [Place]) -> Bool {
+  for i in 1..line.size {
+    if distance_to_piece(place, line[i - 1], line[i]) <= reach + 1e-9 { return true }
+  }
+
+  false
+}
+
+// Leaders only go down, so this finds two that have changed places by the time either one bends.
+fn ends_up_right_of(line: [Place], other: [Place]) -> Bool {
+  for i in 1..other.size {
+    (from, to) = (other[i - 1], other[i])
+    for (x, y) in line {
+      if from.1 < y <= to.1 and x > from.0 + (to.0 - from.0) * (y - from.1) / (to.1 - from.1) {
+        return true
+      }
+    }
+  }
+
+  false
+}
+
+// The pairs of summits whose ink touches, measured from the SVG with none of the program's code.
+fn clashes(source: Str) -> List<(Int, Int)> {
+  (lines, circles) = (elements(source, "polyline"), elements(source, "circle"))
+  expect lines.all(line => attribute(line, "stroke-width") == "1.5")
+  expect circles.all(circle => number(circle, "r") == 4)
+  leaders = lines.map(points_of)
+  mirrored = leaders.map(leader => leader.map(((x, y)) => (-x, y)))
+  dots = circles.map(circle => (F64(number(circle, "cx")), F64(number(circle, "cy"))))
+
+  var found = List<(Int, Int)>()
+  for right in 0..dots.size {
+    for left in 0..right {
+      touches = [(left, right), (right, left)].any(((one, other)) => {
+        is_within(8.0, dots[one], [dots[other], dots[other]])
+          or is_within(4.75, dots[one], leaders[other])
+          or leaders[one].any(bend => is_within(1.5, bend, leaders[other]))
+      })
+
+      crosses = ends_up_right_of(leaders[left], leaders[right])
+        or ends_up_right_of(mirrored[right], mirrored[left])
+      if touches or crosses { found.push((left, right)) }
+    }
+  }
+
+  found
+}
+
+test "a leader keeps off the dots above its own, in the middle of the view and at its edges" {
+  peaks: List<(Text, space.Spot)> = each(
+    [("Near", at(0, 10_000, 4000)), ("Middle", at(0, 20_000, 5500)), ("Far", at(0, 30_000, 7500))],
+    [("High", at(23_400, 14_250, 6600)), ("Low", at(15_600, 9350, 4800))],
+    [("Low", at(-35_600, 21_200, 5800)), ("High", at(-39_900, 24_100, 7500))],
+  )
+
+  source = board(lodge_with(peaks.map(((name, spot)) => add_peak(name, spot))))
+  expect captions(source).map(caption => copy caption.cut(' ').0) == peaks.map(peak => peak.0)
+  expect clashes(source) == []
 }
