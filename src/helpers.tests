@@ -84,6 +84,16 @@ pub fn elevation_of(spot: Spot) -> F64 {
   (F64(spot.height) / 100.0 - 2001.6 - sunk).atan2(distance).to_degrees()
 }
 
+// The spot that's seen at this bearing and elevation, rounded to the centimeter as `g` does.
+pub fn spot_at(bearing: F64, elevation: F64, distance: F64) -> Spot {
+  sunk = distance * distance / (2.0 * 6_371_000.0) * 6.0 / 7.0
+  Spot {
+    east: space.rounded(100.0 * distance * bearing.to_radians().sin()),
+    north: space.rounded(100.0 * distance * bearing.to_radians().cos()),
+    height: space.rounded(100.0 * (2001.6 + sunk + distance * elevation.to_radians().tan())),
+  }
+}
+
 // Whether a bearing falls in this column, in a picture of the view.
 pub fn is_in_column(bearing: F64, arc: Arc, column: Int, columns: Int) -> Bool {
   across = (F64(column) + 0.5) / F64(columns) - 0.5

@@ -1,7 +1,8 @@
+import random
 import ./compass { Arc }
 import ./helpers {
   add_named_peak, add_peak, at, bearing_of, elevation_of, is_in_column, lodge_with, scattered,
-  survey_of,
+  spot_at, survey_of,
 }
 import ./sample
 import ./survey { Names }
@@ -211,6 +212,10 @@ fn ends_up_right_of(line: [Place], other: [Place]) -> Bool {
   false
 }
 
+fn dots_of(source: Str) -> List<Place> {
+  elements(source, "circle").map(circle => (F64(number(circle, "cx")), F64(number(circle, "cy"))))
+}
+
 // The pairs of summits whose ink touches, measured from the SVG with none of the program's code.
 fn clashes(source: Str) -> List<(Int, Int)> {
   (lines, circles) = (elements(source, "polyline"), elements(source, "circle"))
@@ -218,7 +223,7 @@ fn clashes(source: Str) -> List<(Int, Int)> {
   expect circles.all(circle => number(circle, "r") == 4)
   leaders = lines.map(points_of)
   mirrored = leaders.map(leader => leader.map(((x, y)) => (-x, y)))
-  dots = circles.map(circle => (F64(number(circle, "cx")), F64(number(circle, "cy"))))
+  dots = dots_of(source)
 
   var found = List<(Int, Int)>()
   for right in 0..dots.size {
@@ -248,4 +253,47 @@ test "a leader keeps off the dots above its own, in the middle of the view and a
   source = board(lodge_with(peaks.map(((name, spot)) => add_peak(name, spot))))
   expect captions(source).map(caption => copy caption.cut(' ').0) == peaks.map(peak => peak.0)
   expect clashes(source) == []
+}
+
+// A view with a summit at each of these bearings, which are in thousandths of the way across it.
+// Each is farther than the one before, and shows above it by a little or a lot.
+fn stacked(edit rng: random.Rng, arc: Arc, places: [F64]) -> Survey {
+  var elevation = 1.0, peaks = List<survey.Change>()
+  for i, place in places {
+    bearing = F64(arc.left()) + place * F64(arc.width) / 1000.0
+    peaks.push(add_peak("{i}", spot_at(bearing, elevation, 6000.0 * (F64(i + 1) + rng.float()))))
+    elevation += 0.01 + rng.float() * min(F64(arc.width) / [100.0, 20.0][rng.below(2)], 4.0)
+  }
+
+  survey_of(peaks, arc)
+}
+
+fn expect_clear_if_a_dot_fits_between(map: Survey) {
+  source = board(map)
+  dots = dots_of(source)
+  expect dots.size == map.peaks.size
+  for i, (x, y) in dots {
+    if dots[..i].any(other => (other.0 - x).hypot(other.1 - y) < 16.0) { return }
+  }
+
+  expect clashes(source) == []
+}
+
+test "two summits come out clear anywhere in the view, if a dot fits between" (
+  seed: u64,
+  arc: Arc,
+) {
+  var rng = random.new(seed)
+  for start in [0.1, 10.0, 490.0, 970.0, 984.9] {
+    places = List.filled_by(2, _ => start + 15.0 * rng.float())
+    expect_clear_if_a_dot_fits_between(stacked(edit rng, arc, places))
+  }
+}
+
+test "so do three on one bearing, in whichever order rounding puts them" (seed: u64, arc: Arc) {
+  var rng = random.new(seed)
+  for start in [0.1, 10.0, 490.0, 980.0, 994.9] {
+    place = start + 5.0 * rng.float()
+    expect_clear_if_a_dot_fits_between(stacked(edit rng, arc, [place; 3]))
+  }
 }
