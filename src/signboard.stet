@@ -1,6 +1,8 @@
 // The signboard, as an SVG that a sign maker can print at any size.
 import markup
 import unicode
+import ./ink { Leader, Point }
+import ./lanes { Bends, Lane }
 import ./measures
 import ./panorama { Panorama }
 import ./scenery { Band }
@@ -19,8 +21,8 @@ const tier_tops = [270, 175]
 const label_height = 92
 const picture_top = 400
 
-// The least gap between leaders on their way down the picture.
-const lane_pitch = 16
+// Beside a summit at the edge of the view, leaders can go this far out into the margin.
+const overhang = 2 * lanes.pitch
 
 // The sky above the highest summit.
 const headroom = 40
@@ -87,33 +89,41 @@ fn label_width(peak: Peak) -> Int {
 
 // Neighbors are on different tiers, so they only need to be half a label apart.
 fn label_pitch(view: Panorama) -> Size {
-  claim result >= lane_pitch
+  claim result >= lanes.pitch
   claim every label in view.labels { label_width(label.peak) < 2 * result }
 
   widest = Size(view.labels.map(label => label_width(label.peak)).max() else 0)
-  max(widest / 2 + 12, lane_pitch)
+  max(widest / 2 + 12, lanes.pitch)
 }
 
-// The names are centered on `x`, and a leader runs from them to the summit. It comes down the
-// picture at `lane_x`, which is beside the summit if another is on nearly the same bearing.
-data Label { peak: Peak, x: Int, top: Int, lane_x: Int, summit_x: Int, summit_y: Int }
+// The names are centered on `x`, and a leader runs from them to the summit. It enters the picture
+// beside the summit if another is on nearly the same bearing.
+data Label { peak: Peak, x: Int, top: Int, lane: Lane, bends: Bends }
+
+fn Label.leader(self) -> Leader {
+  [Point { x: @x, y: @top + label_height }, Point { x: @x, y: picture_top - 32 }]
+    + @lane.leader(@bends)
+}
 
 fn place_labels(view: Panorama, picture: Picture) -> List<Label> {
   // **Names point at their own summit.**
   claim result.size == view.labels.size
   claim every i, seen in view.labels {
     result[i].peak == seen.peak
-      and result[i].summit_x == margin + view.viewpoint.arc.column_of(seen.offset, picture.width)
-      and result[i].summit_y == picture.y_of(seen.offset)
+      and result[i].lane.dot.x == margin + view.viewpoint.arc.column_of(seen.offset, picture.width)
+      and result[i].lane.dot.y == picture.y_of(seen.offset)
   }
 
   // **Names run from left to right,** as their summits do.
   claim every i in 1..result.size {
-    result[i - 1].x < result[i].x and result[i - 1].summit_x <= result[i].summit_x
+    result[i - 1].x < result[i].x and result[i - 1].lane.dot.x <= result[i].lane.dot.x
   }
 
-  // Leaders come down apart and in that order, and each misses its neighbors' names.
-  claim every i in 1..result.size { result[i].lane_x - result[i - 1].lane_x >= lane_pitch }
+  // Leaders enter the picture apart and in that order, and each misses its neighbors' names.
+  claim every i in 1..result.size {
+    result[i].lane.top.x - result[i - 1].lane.top.x >= lanes.pitch
+  }
+
   claim every i in 1..result.size {
     max(label_width(result[i - 1].peak), label_width(result[i].peak))
       < 2 * (result[i].x - result[i - 1].x)
@@ -132,24 +142,30 @@ fn place_labels(view: Panorama, picture: Picture) -> List<Label> {
 
   summits = scenery.label_columns(view, picture.width)
   centers = spread(summits, label_pitch(view), picture.width)
-  lanes = spread(summits, lane_pitch, picture.width)
+  entries = spread(summits, lanes.pitch, picture.width)
+  ways = List.filled_by(view.labels.size, i => Lane {
+    top: Point { x: margin + entries[i], y: picture_top },
+    dot: Point { x: margin + summits[i], y: picture.y_of(view.labels[i].offset) },
+  })
+
+  routes = lanes.route(ways, margin - overhang, margin + picture.width + overhang)
   List.filled_by(view.labels.size, i => Label {
     peak: view.labels[i].peak,
     x: margin + centers[i],
     top: tier_tops[i % 2],
-    lane_x: margin + lanes[i],
-    summit_x: margin + summits[i],
-    summit_y: picture.y_of(view.labels[i].offset),
+    lane: ways[i],
+    bends: routes[i],
   })
 }
 
 fn label_group(label: Label) -> Html {
-  Label { peak, x, top, lane_x, summit_x, summit_y } = label
+  Label { peak, x, top, lane, .. } = label
+  points = label.leader().map(point => "{point.x},{point.y}").join(" ")
   """
     <g class="summit">
     {name_lines(label)}<text x="{x}" y="{top + 84}" font-size="19">{height_text(peak)}</text>
-    <polyline points="{x},{top + label_height} {x},{picture_top - 32} {lane_x},{picture_top} {lane_x},{summit_y - headroom / 2} {summit_x},{summit_y}" fill="none" stroke="#33261a" stroke-width="1.5"/>
-    <circle cx="{summit_x}" cy="{summit_y}" r="4" fill="#7a2e1d"/>
+    <polyline points="{points}" fill="none" stroke="#33261a" stroke-width="{ink.line_width}" stroke-linejoin="round"/>
+    <circle cx="{lane.dot.x}" cy="{lane.dot.y}" r="{ink.dot_radius}" fill="#7a2e1d"/>
     </g>
 
     """
