@@ -255,6 +255,12 @@ test "a leader keeps off the dots above its own, in the middle of the view and a
   expect clashes(source) == []
 }
 
+test "leaders from long names don't run together on their way to the picture" {
+  name = "Annapurna Dakshin, above the Sanctuary"
+  spots = [at(-8600, 5000, 4000), at(-17_200, 10_000, 5500), at(-25_800, 15_000, 7500)]
+  expect clashes(board(lodge_with(spots.map(spot => add_peak(name, spot))))) == []
+}
+
 // A view with a summit at each of these bearings, which are in thousandths of the way across it.
 // Each is farther than the one before, and shows above it by a little or a lot.
 fn stacked(edit rng: random.Rng, arc: Arc, places: [F64]) -> Survey {
