@@ -264,10 +264,13 @@ test "leaders from long names don't run together on their way to the picture" {
 // A view with a summit at each of these bearings, which are in thousandths of the way across it.
 // Each is farther than the one before, and shows above it by a little or a lot.
 fn stacked(edit rng: random.Rng, arc: Arc, places: [F64]) -> Survey {
+  name = "Himal".repeat([0, 3, 12][rng.below(3)])
   var elevation = 1.0, peaks = List<survey.Change>()
   for i, place in places {
     bearing = F64(arc.left()) + place * F64(arc.width) / 1000.0
-    peaks.push(add_peak("{i}", spot_at(bearing, elevation, 6000.0 * (F64(i + 1) + rng.float()))))
+    peaks.push(
+      add_peak("{i}{name}", spot_at(bearing, elevation, 6000.0 * (F64(i + 1) + rng.float())))
+    )
     elevation += 0.01 + rng.float() * min(F64(arc.width) / [100.0, 20.0][rng.below(2)], 4.0)
   }
 
