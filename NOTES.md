@@ -25,7 +25,7 @@ None.
 - Each viewpoint has its own direction and width of view, from 10° to 360°. Both edges count as in view.
 - On the terminal's skyline, a summit has both names or, if there's no room, only a pin. Names never sit right over or under another summit's pin, unless they're the selected summit's and have no other place. The list has them all.
 - A selected summit that's hidden is marked × where it would be, unless a pin is in that cell. The word "hidden" is left out if it would be next to a pin.
-- The signboard grows wider to hold every name in full, and doesn't name hidden summits at all. Leaders to summits on nearly one bearing come down side by side, swerve round each other's dots, and each turns in to its own. At an edge of the view they can go out into the board's margin.
+- The signboard grows wider to hold every name in full, and taller if leaders from far aside would run together. It doesn't name hidden summits at all. Leaders to summits on nearly one bearing come down side by side, swerve round each other's dots, and each turns in to its own. At an edge of the view they can go out into the board's margin.
 - The skyline's heights are scaled to fit its summits. The signboard stretches them by at most two. Snow is drawn above about 5,300 m, for looks alone.
 - Either of a peak's names can be left blank, but not both. A summit with a blank name, or with two that are exactly the same, has one name. That's shown once wherever the summit is named, and `e` opens it in Local name.
 - In a form, Enter goes on to the next blank field, even a name that can stay blank, and finishes when there's none.

@@ -19,7 +19,13 @@ const name_size = 26
 // Labels take turns between two tiers, and a leader passes between the labels below it.
 const tier_tops = [270, 175]
 const label_height = 92
-const picture_top = 400
+
+// Between here and the picture, leaders fan in from their names to their lanes.
+const fan_top = 368
+const least_fan_height = 32
+
+// The least distance between the middles of two leaders in the fan, near enough.
+const fan_gap = 4
 
 // Beside a summit at the edge of the view, leaders can go this far out into the margin.
 const overhang = 2 * lanes.pitch
@@ -27,7 +33,7 @@ const overhang = 2 * lanes.pitch
 // The sky above the highest summit.
 const headroom = 40
 
-data Picture { width: Size, height: Int, low: F64, units_per_degree: F64 }
+data Picture { top: Int, width: Size, height: Int, low: F64, units_per_degree: F64 }
 
 // Heights are stretched to at most twice their true scale, as on most panorama boards.
 fn Picture.new(view: Panorama, width: Size) -> Picture {
@@ -35,6 +41,7 @@ fn Picture.new(view: Panorama, width: Size) -> Picture {
   units_per_degree =
     min(2.0 * F64(width) / F64(view.viewpoint.arc.width), 0.3 * F64(width) / (high - low))
   Picture {
+    top: fan_top + fan_height(view, width),
     width,
     height: space.rounded((high - low) * units_per_degree) + headroom,
     low,
@@ -42,7 +49,7 @@ fn Picture.new(view: Panorama, width: Size) -> Picture {
   }
 }
 
-fn Picture.bottom(self) -> Int { picture_top + @height }
+fn Picture.bottom(self) -> Int { @top + @height }
 
 // What's above or below the picture is cut off.
 fn Picture.y(self, elevation: F64) -> F64 {
@@ -64,7 +71,7 @@ pub fn svg(map: Survey, view: Panorama) -> Text {
     <rect width="{width}" height="{height}" fill="#fbf4e4" stroke="#7a2e1d" stroke-width="36"/>
     <text x="{width / 2}" y="98" font-size="{title_size}" font-weight="bold" fill="#7a2e1d">{map.title}</text>
     <text x="{width / 2}" y="142" font-size="{subtitle_size}">{subtitle}</text>
-    <rect x="{margin}" y="{picture_top}" width="{picture.width}" height="{picture.height}" fill="#8fbfe6"/>
+    <rect x="{margin}" y="{picture.top}" width="{picture.width}" height="{picture.height}" fill="#8fbfe6"/>
     {land(map, view, picture)}{compass_scale(view, picture)}{place_labels(view, picture).map(label_group)}</svg>
 
     """
@@ -96,13 +103,31 @@ fn label_pitch(view: Panorama) -> Size {
   max(widest / 2 + 12, lanes.pitch)
 }
 
+// The columns of the picture that the names are over, and those where their leaders enter it.
+fn fan_columns(view: Panorama, width: Size) -> (List<Int>, List<Int>) {
+  summits = scenery.label_columns(view, width)
+  (spread(summits, label_pitch(view), width), spread(summits, lanes.pitch, width))
+}
+
+// The flatter two leaders slant, the closer they run, so names that are far aside need more room.
+fn fan_height(view: Panorama, width: Size) -> Int {
+  (centers, entries) = fan_columns(view, width)
+  var height = least_fan_height
+  for i in 1..centers.size {
+    aside = max((centers[i - 1] - entries[i - 1]).abs(), (centers[i] - entries[i]).abs())
+    apart = min(centers[i] - centers[i - 1], entries[i] - entries[i - 1])
+    height = max(height, (fan_gap * aside).ceil_div(apart))
+  }
+
+  height
+}
+
 // The names are centered on `x`, and a leader runs from them to the summit. It enters the picture
 // beside the summit if another is on nearly the same bearing.
 data Label { peak: Peak, x: Int, top: Int, lane: Lane, bends: Bends }
 
 fn Label.leader(self) -> Leader {
-  [Point { x: @x, y: @top + label_height }, Point { x: @x, y: picture_top - 32 }]
-    + @lane.leader(@bends)
+  [Point { x: @x, y: @top + label_height }, Point { x: @x, y: fan_top }] + @lane.leader(@bends)
 }
 
 fn place_labels(view: Panorama, picture: Picture) -> List<Label> {
@@ -141,10 +166,9 @@ fn place_labels(view: Panorama, picture: Picture) -> List<Label> {
   }
 
   summits = scenery.label_columns(view, picture.width)
-  centers = spread(summits, label_pitch(view), picture.width)
-  entries = spread(summits, lanes.pitch, picture.width)
+  (centers, entries) = fan_columns(view, picture.width)
   ways = List.filled_by(view.labels.size, i => Lane {
-    top: Point { x: margin + entries[i], y: picture_top },
+    top: Point { x: margin + entries[i], y: picture.top },
     dot: Point { x: margin + summits[i], y: picture.y_of(view.labels[i].offset) },
   })
 
