@@ -10,6 +10,7 @@ None.
 4. A summit never has no name. Two different names both stay with their own summit, whatever I move or remove, unless I edit them.
 5. A ridge that I drew to a peak stays on that peak.
 6. My map is never lost, or written over by someone else's.
+7. On a board that's exported with no warning, each name leads to its own summit's dot and touches no other.
 
 ## Other rules
 - Places are in meters east and north of the map's origin, to the centimeter, out to 500 km. Heights are from -500 to 9,000 m. North is the map's, with no allowance for a magnetic compass.
@@ -26,6 +27,7 @@ None.
 - On the terminal's skyline, a summit has both names or, if there's no room, only a pin. Names never sit right over or under another summit's pin, unless they're the selected summit's and have no other place. The list has them all.
 - A selected summit that's hidden is marked × where it would be, unless a pin is in that cell. The word "hidden" is left out if it would be next to a pin.
 - The signboard grows wider to hold every name in full, and taller if leaders from far aside would run together. It doesn't name hidden summits at all. Leaders to summits on nearly one bearing come down side by side, swerve round each other's dots, and each turns in to its own. At an edge of the view they can go out into the board's margin.
+- The warning about a crowded board has a row of its own, under the export's message, until the next key. It names one pair, even if more clash.
 - The skyline's heights are scaled to fit its summits. The signboard stretches them by at most two. Snow is drawn above about 5,300 m, for looks alone.
 - Either of a peak's names can be left blank, but not both. A summit with a blank name, or with two that are exactly the same, has one name. That's shown once wherever the summit is named, and `e` opens it in Local name.
 - In a form, Enter goes on to the next blank field, even a name that can stay blank, and finishes when there's none.

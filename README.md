@@ -24,6 +24,12 @@ Try these in order on the sample:
 
 Give a ridge a point at least every 10 km. It runs straight between its points while the Earth curves, and that keeps the dip in its middle under 2 m.
 
+## Crowded boards
+
+A board is clear if no leader touches another summit's dot or leader, and no two dots touch. Two summits with no others close by always come out clear, anywhere in the view, if a dot would fit between their dots. So do three like that on one bearing. A dot is 8 units across, in a picture that's at least 1,600 wide, so in a 120° view it's enough for two summits to be 1.3° apart in bearing.
+
+A tighter crowd may not come out clear. The board is still written, with every name, and the message says that it's crowded and names two summits that clash. Narrow the view or move the viewpoint, and export again before you print.
+
 ## What's proved
 
 These hold for every map and viewpoint, in calls that return. Nothing is proved about panics.

@@ -6,6 +6,7 @@ import ./exporting { Export }
 import ./moving { Load }
 import ./panorama { Panorama }
 import ./questions { Question }
+import ./signboard { Clash }
 import ./space { Spot }
 import ./survey { Change, Survey, Viewpoint }
 
@@ -31,6 +32,8 @@ pub data App {
   shows_help: Bool = false,
   // This is shown until the next key.
   notice: Text = "",
+  // So is this, if the board that was just exported is crowded.
+  clash: Clash? = none,
   // Why the map isn't saved. It's shown for as long as that lasts.
   save_problem: Text? = none,
 }

@@ -2,7 +2,7 @@
 import io
 import unicode
 import ./app { App }
-import ./signboard
+import ./signboard { Board }
 
 // If a requested file is already there, the export waits until the user confirms it.
 pub type Stage = requested | waiting | confirmed
@@ -21,7 +21,8 @@ pub fn carry_out(edit app: App, map_path: Path) {
   if app.export?.stage is none | some(:waiting) { return }
 
   export = app.export.take() else return
-  write(app, export, map_path) catch e {
+  board = Board.new(app.map, app.panorama())
+  write(board, export, map_path) catch e {
     match e {
       io.Error(problem) if problem.reason is :exists => app.export = Export {
         ..export,
@@ -36,9 +37,10 @@ pub fn carry_out(edit app: App, map_path: Path) {
 
   summits = app.panorama().labels.size.with_noun("summit", "summits")
   app.say("Wrote {export.stem}.svg, with {summits}.")
+  app.clash = board.clash
 }
 
-fn write(app: App, export: Export, map_path: Path) {
+fn write(board: Board, export: Export, map_path: Path) {
   claim if export.stage is not :confirmed { io.save never called }
   claim before io.save(target, _) { io.is_same_file(target, map_path) returned false }
   claim before io.save_new(target, _) { io.is_within(target, map_path) returned false }
@@ -49,6 +51,5 @@ fn write(app: App, export: Export, map_path: Path) {
   // A new map has no file yet, so its path is compared too.
   if io.is_same_file(path, map_path) or io.is_within(path, map_path) { fail IsTheMap {} }
 
-  board = signboard.svg(app.map, app.panorama())
-  if export.stage is :confirmed { io.save(path, board) } else { io.save_new(path, board) }
+  if export.stage is :confirmed { io.save(path, board.svg) } else { io.save_new(path, board.svg) }
 }

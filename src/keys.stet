@@ -29,6 +29,7 @@ pub const help = """
 // Returns false if the key means nothing now.
 pub fn press(edit app: App, key: Key, has_shift: Bool) -> Bool {
   app.notice.clear()
+  app.clash = none
   match app.mode {
     :browsing => edit_map(edit app, key) or look_around(edit app, key, has_shift)
     :carrying(load) => carry(edit app, load, key) or steer(edit app, key, has_shift)

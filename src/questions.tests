@@ -102,7 +102,7 @@ test "correcting a single name leaves one name" {
     // It's on the skyline, in the list and in the status line.
     rows = reader.screen.lines().filter(row => row.contains("Lhotse"))
     expect rows.map(row => row.count("Lhotse")) == [1, 1, 1] and not rows[1].contains("/")
-    board = signboard.svg(map, reader.app.panorama())
+    board = signboard.Board.new(map, reader.app.panorama()).svg
     expect board.count("Lhotse") == 1 and not (board + reader.screen).contains("Lotse")
   }
 }

@@ -8,7 +8,7 @@ import ./panorama { Panorama }
 import ./scenery { Band }
 import ./space { Offset }
 import ./spread { spread }
-import ./survey { Peak, Survey }
+import ./survey { Names, Peak, Survey }
 
 const margin = 60
 const least_picture_width = 1600
@@ -58,13 +58,20 @@ fn Picture.y(self, elevation: F64) -> F64 {
 
 fn Picture.y_of(self, a: Offset) -> Int { space.rounded(@y(scenery.elevation(a))) }
 
+// Two summits whose dots or leaders touch.
+pub data Clash { left: Names, right: Names }
+
+// `clash` is none if the board is clear.
+pub data Board { svg: Text, clash: Clash? }
+
 // The board grows wider to hold every name in full.
-pub fn svg(map: Survey, view: Panorama) -> Text {
+pub fn Board.new(map: Survey, view: Panorama) -> Board {
   subtitle = "{view.viewpoint.name} · {measures.meters(view.viewpoint.spot.height)} m"
   labels_width = (view.labels.size + 1) * label_pitch(view)
   heading_width = max(text_width(map.title, title_size), text_width(subtitle, subtitle_size))
   picture = Picture.new(view, max(least_picture_width, max(heading_width, labels_width)))
   (width, height) = (picture.width + 2 * margin, picture.bottom() + 90)
+  labels = place_labels(view, picture)
   board: Html = """
     <svg xmlns="http://www.w3.org/2000/svg" viewBox="0 0 {width} {height}" text-anchor="middle"
       font-family="'Noto Sans', 'Noto Sans Devanagari', sans-serif" fill="#33261a">
@@ -72,10 +79,15 @@ pub fn svg(map: Survey, view: Panorama) -> Text {
     <text x="{width / 2}" y="98" font-size="{title_size}" font-weight="bold" fill="#7a2e1d">{map.title}</text>
     <text x="{width / 2}" y="142" font-size="{subtitle_size}">{subtitle}</text>
     <rect x="{margin}" y="{picture.top}" width="{picture.width}" height="{picture.height}" fill="#8fbfe6"/>
-    {land(map, view, picture)}{compass_scale(view, picture)}{place_labels(view, picture).map(label_group)}</svg>
+    {land(map, view, picture)}{compass_scale(view, picture)}{labels.map(label_group)}</svg>
 
     """
-  board.xml()
+  Board { svg: board.xml(), clash: clash_among(labels) }
+}
+
+fn clash_among(labels: [Label]) -> Clash? {
+  (left, right) = try ink.find_clash(labels.map(label => label.leader()))
+  Clash { left: labels[left].peak.names, right: labels[right].peak.names }
 }
 
 // The font is the sign maker's, so this can only be a generous guess.

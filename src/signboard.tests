@@ -8,7 +8,7 @@ import ./sample
 import ./survey { Names }
 
 fn board(map: Survey, viewpoint: Size = 0) -> Text {
-  svg(map, Panorama.new(map, map.viewpoints[viewpoint]))
+  Board.new(map, Panorama.new(map, map.viewpoints[viewpoint])).svg
 }
 
 // The lines of each summit's label, joined by bars.
@@ -80,7 +80,7 @@ test "names run from left to right, and each one's leader ends on its own summit
 ) {
   map = scattered(seed, arc)
   view = Panorama.new(map, map.viewpoints[0])
-  source = svg(map, view)
+  source = Board.new(map, view).svg
   (left, width) = (number(sky(source), "x"), number(sky(source), "width"))
   groups = source.split_text(`<g class="summit">`).list()[1..]
   expect groups.size == view.labels.size and source.count("Mount") == view.labels.size
@@ -268,9 +268,8 @@ fn stacked(edit rng: random.Rng, arc: Arc, places: [F64]) -> Survey {
   var elevation = 1.0, peaks = List<survey.Change>()
   for i, place in places {
     bearing = F64(arc.left()) + place * F64(arc.width) / 1000.0
-    peaks.push(
-      add_peak("{i}{name}", spot_at(bearing, elevation, 6000.0 * (F64(i + 1) + rng.float())))
-    )
+    distance = 12_000.0 * (F64(i + 1) + rng.float()) / F64(places.size)
+    peaks.push(add_peak("{i}{name}", spot_at(bearing, elevation, distance)))
     elevation += 0.01 + rng.float() * min(F64(arc.width) / [100.0, 20.0][rng.below(2)], 4.0)
   }
 
@@ -304,5 +303,26 @@ test "so do three on one bearing, in whichever order rounding puts them" (seed: 
   for start in [0.1, 10.0, 490.0, 980.0, 994.9] {
     place = start + 5.0 * rng.float()
     expect_clear_if_a_dot_fits_between(stacked(edit rng, arc, [place; 3]))
+  }
+}
+
+test "a board is called crowded just when ink touches, and the pair that's named does" (
+  seed: u64,
+  arc: Arc,
+) {
+  var rng = random.new(seed)
+  for start in [0.1, 480.0, 959.9] {
+    reach = 40.0 * rng.float()
+    places = List.filled_by(2 + rng.below(6), _ => start + reach * rng.float())
+    map = stacked(edit rng, arc, places)
+    view = Panorama.new(map, map.viewpoints[0])
+    made = Board.new(map, view)
+    touching = clashes(made.svg).map(((left, right)) => Clash {
+      left: view.labels[left].peak.names,
+      right: view.labels[right].peak.names,
+    })
+
+    expect captions(made.svg).size == view.labels.size and not has_merged_leaders(made.svg)
+    expect if made.clash is some(clash) { touching.has(clash) } else { touching.is_empty() }
   }
 }

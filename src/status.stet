@@ -1,7 +1,10 @@
-// Says in words what's under the cursor.
+// Says in words what's under the cursor, and what's wrong with a signboard.
+import extra/tui
 import ./app { App, Item }
+import ./legend
 import ./measures { meters, rough_length }
 import ./panorama { Cause, Panorama }
+import ./signboard { Clash }
 import ./space { Offset }
 import ./survey { Survey }
 
@@ -55,4 +58,12 @@ fn cause_name(map: Survey, cause: Cause) -> Text {
     :line(i) => map.lines[i].name
     :peak(i) => map.peaks[i].names.joined()
   }
+}
+
+// Long names are shortened, so that they can't push out each other or the warning.
+pub fn crowding(clash: Clash, columns: Int) -> Text {
+  room = max(columns - "It's crowded at  and .".size, 10)
+  right_share = tui.display_width(clash.right.joined()).clamp(5, room / 2)
+  left = legend.fitted(clash.left, room - right_share)
+  "It's crowded at {left} and {legend.fitted(clash.right, room - tui.display_width(left))}."
 }

@@ -32,6 +32,12 @@ pub fn show(edit app: App) {
 
   if app.layout is not :skyline { map_and_legend(edit app, map, view) }
   status_lines(app, map, view)
+  if app.clash is some(clash) {
+    ui.with_size(height: :fixed(1), (columns, _) => {
+      ui.label(status.crowding(clash, columns), style: Style { color: :red, bold: true })
+    })
+  }
+
   if app.save_problem is some(problem) {
     ui.text("NOT SAVED: {problem}", style: Style { color: :red, bold: true })
   }
