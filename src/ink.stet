@@ -1,4 +1,5 @@
 // Whether the signboard's dots and leaders touch, decided in exact integers.
+part proofs/ink
 
 pub const dot_radius = 4
 pub const line_width = 1.5
@@ -12,18 +13,69 @@ pub data Point { x: Int, y: Int }
 // The line runs straight from each point to the next, and its summit's dot is on the last.
 pub type Leader = List<Point> where it.size >= 2
 
+// The square of the length of (x, y).
+spec fn square(x: Int, y: Int) -> Int { x * x + y * y }
+
+// Whether all of the piece from `a` to `b` is farther than this from `point`. A place on the piece
+// is a weighted average of its ends.
+spec fn stays_beyond(quarters: Int, point: Point, a: Point, b: Point) -> Bool {
+  every a_weight: Int {
+    every b_weight: Int {
+      if a_weight >= 0 and b_weight >= 0 and a_weight + b_weight > 0 {
+        is_beyond(quarters, point, a, b, a_weight, b_weight)
+      }
+    }
+  }
+}
+
+spec fn is_beyond(
+  quarters: Int,
+  point: Point,
+  a: Point,
+  b: Point,
+  a_weight: Int,
+  b_weight: Int,
+) -> Bool {
+  x = a_weight * (a.x - point.x) + b_weight * (b.x - point.x)
+  y = a_weight * (a.y - point.y) + b_weight * (b.y - point.y)
+  limit = quarters * (a_weight + b_weight)
+  16 * square(x, y) > limit * limit
+}
+
+// No part of `leader` is within 4¾ of the other's dot's center, and their dots are over 8 apart.
+spec fn keeps_off(leader: Leader, other: Leader, gap: Int) -> Bool {
+  (own, dot) = (leader[leader.size - 1], other[other.size - 1])
+  square(own.x - dot.x, own.y - dot.y) > (8 + gap) * (8 + gap)
+    and every i in 1..leader.size { stays_beyond(19 + 4 * gap, dot, leader[i - 1], leader[i]) }
+}
+
+pub spec fn leads_to_no_other_dot(leaders: [Leader], gap: Int) -> Bool {
+  every right in 0..leaders.size {
+    every left in 0..right {
+      keeps_off(leaders[left], leaders[right], gap)
+        and keeps_off(leaders[right], leaders[left], gap)
+    }
+  }
+}
+
 // Returns the positions of two leaders that touch, with their dots, or come within `gap` of it.
 pub fn find_clash(leaders: [Leader], gap: Size = 0) -> (Size, Size)? {
+  // **A leader on another summit's dot is never missed.**
+  claim if result is none { leads_to_no_other_dot(leaders, gap) }
+
   for right, leader in leaders {
     for left in reverse 0..right {
-      if clash(leaders[left], leader, 4 * gap) { return (left, right) }
+      if clash(leaders[left], leader, gap) { return (left, right) }
     }
   }
 
   none
 }
 
-fn clash(a: Leader, b: Leader, quarters: Size) -> Bool {
+fn clash(a: Leader, b: Leader, gap: Size) -> Bool {
+  claim result or (keeps_off(a, b, gap) and keeps_off(b, a, gap))
+
+  quarters = 4 * gap
   (a_dot, b_dot) = (a[a.size - 1], b[b.size - 1])
   is_near(a_dot, b_dot, b_dot, 2 * dot_reach + quarters)
     or passes(a, b_dot, dot_reach + line_reach + quarters)
@@ -34,6 +86,9 @@ fn clash(a: Leader, b: Leader, quarters: Size) -> Bool {
 }
 
 fn passes(leader: Leader, point: Point, quarters: Size) -> Bool {
+  claim result
+    or every i in 1..leader.size { stays_beyond(quarters, point, leader[i - 1], leader[i]) }
+
   for i in 1..leader.size {
     if is_near(point, leader[i - 1], leader[i], quarters) { return true }
   }
@@ -43,6 +98,21 @@ fn passes(leader: Leader, point: Point, quarters: Size) -> Bool {
 
 // Whether any of the straight piece from `a` to `b` is within this distance of `point`.
 fn is_near(point: Point, a: Point, b: Point, quarters: Size) -> Bool {
+  claim result or stays_beyond(quarters, point, a, b)
+
+  prove every a_weight: Int {
+    every b_weight: Int {
+      if a_weight >= 0
+          and b_weight >= 0
+          and a_weight + b_weight > 0
+          and is_far(quarters, point, a, b) {
+        is_beyond(quarters, point, a, b, a_weight, b_weight)
+      }
+    }
+  } by {
+    nearest_is_measured(quarters, point, a, b, a_weight, b_weight)
+  }
+
   limit = i128(quarters) * quarters
   if ahead(a, b, point) <= 0 { return 16 * ahead(a, point, point) <= limit }
   if ahead(b, a, point) <= 0 { return 16 * ahead(b, point, point) <= limit }

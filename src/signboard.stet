@@ -2,7 +2,7 @@
 import markup
 import unicode
 import ./ink { Leader, Point }
-import ./lanes { Bends, Lane }
+import ./lanes { Lane }
 import ./measures
 import ./panorama { Panorama }
 import ./scenery { Band }
@@ -86,7 +86,12 @@ pub fn Board.new(map: Survey, view: Panorama) -> Board {
 }
 
 fn clash_among(labels: [Label]) -> Clash? {
-  (left, right) = try ink.find_clash(labels.map(label => label.leader()))
+  // **With no warning, each name leads to its own dot and touches no other.**
+  claim if result is none {
+    ink.leads_to_no_other_dot(labels.map(label => label.leader), 0)
+  }
+
+  (left, right) = try ink.find_clash(labels.map(label => label.leader))
   Clash { left: labels[left].peak.names, right: labels[right].peak.names }
 }
 
@@ -136,11 +141,7 @@ fn fan_height(view: Panorama, width: Size) -> Int {
 
 // The names are centered on `x`, and a leader runs from them to the summit. It enters the picture
 // beside the summit if another is on nearly the same bearing.
-data Label { peak: Peak, x: Int, top: Int, lane: Lane, bends: Bends }
-
-fn Label.leader(self) -> Leader {
-  [Point { x: @x, y: @top + label_height }, Point { x: @x, y: fan_top }] + @lane.leader(@bends)
-}
+data Label { peak: Peak, x: Int, top: Int, lane: Lane, leader: Leader }
 
 fn place_labels(view: Panorama, picture: Picture) -> List<Label> {
   // **Names point at their own summit.**
@@ -149,6 +150,12 @@ fn place_labels(view: Panorama, picture: Picture) -> List<Label> {
     result[i].peak == seen.peak
       and result[i].lane.dot.x == margin + view.viewpoint.arc.column_of(seen.offset, picture.width)
       and result[i].lane.dot.y == picture.y_of(seen.offset)
+  }
+
+  claim every label in result {
+    label.leader[0] == Point { x: label.x, y: label.top + label_height }
+      and label.leader.get(2) == label.lane.top
+      and label.leader.last() == label.lane.dot
   }
 
   // **Names run from left to right,** as their summits do.
@@ -185,18 +192,22 @@ fn place_labels(view: Panorama, picture: Picture) -> List<Label> {
   })
 
   routes = lanes.route(ways, margin - overhang, margin + picture.width + overhang)
-  List.filled_by(view.labels.size, i => Label {
-    peak: view.labels[i].peak,
-    x: margin + centers[i],
-    top: tier_tops[i % 2],
-    lane: ways[i],
-    bends: routes[i],
+  List.filled_by(view.labels.size, i => {
+    (x, top) = (margin + centers[i], tier_tops[i % 2])
+    start = [Point { x, y: top + label_height }, Point { x, y: fan_top }]
+    Label {
+      peak: view.labels[i].peak,
+      x,
+      top,
+      lane: ways[i],
+      leader: start + ways[i].leader(routes[i]),
+    }
   })
 }
 
 fn label_group(label: Label) -> Html {
-  Label { peak, x, top, lane, .. } = label
-  points = label.leader().map(point => "{point.x},{point.y}").join(" ")
+  Label { peak, x, top, lane, leader } = label
+  points = leader.map(point => "{point.x},{point.y}").join(" ")
   """
     <g class="summit">
     {name_lines(label)}<text x="{x}" y="{top + 84}" font-size="19">{height_text(peak)}</text>
