@@ -100,19 +100,7 @@ fn passes(leader: Leader, point: Point, quarters: Size) -> Bool {
 fn is_near(point: Point, a: Point, b: Point, quarters: Size) -> Bool {
   claim result or stays_beyond(quarters, point, a, b)
 
-  prove every a_weight: Int {
-    every b_weight: Int {
-      if a_weight >= 0
-          and b_weight >= 0
-          and a_weight + b_weight > 0
-          and is_far(quarters, point, a, b) {
-        is_beyond(quarters, point, a, b, a_weight, b_weight)
-      }
-    }
-  } by {
-    nearest_is_measured(quarters, point, a, b, a_weight, b_weight)
-  }
-
+  proof far_is_enough(quarters, point, a, b)
   limit = i128(quarters) * quarters
   if ahead(a, b, point) <= 0 { return 16 * ahead(a, point, point) <= limit }
   if ahead(b, a, point) <= 0 { return 16 * ahead(b, point, point) <= limit }

@@ -15,13 +15,6 @@ proof fn end_is_nearest(
   require 16 * square(x, y) > quarters * quarters
   claim 16 * square(whole * x + share * run, whole * y + share * fall)
     > (quarters * whole) * (quarters * whole)
-
-  prove square(whole * x + share * run, whole * y + share * fall)
-    == whole * whole * square(x, y)
-      + 2 * whole * share * (x * run + y * fall)
-      + square(share * run, share * fall)
-  prove whole * share * (x * run + y * fall) >= 0
-  prove whole * whole * (16 * square(x, y)) > whole * whole * (quarters * quarters)
 }
 
 // No place on a line is nearer than the one that's square across from the point.
@@ -46,6 +39,23 @@ proof fn foot_is_nearest(
     > whole * whole * (quarters * quarters * square(run, fall))
   prove 16 * square(across, down) * square(run, fall)
     > (quarters * whole) * (quarters * whole) * square(run, fall)
+}
+
+proof fn far_is_enough(quarters: Int, point: Point, a: Point, b: Point) {
+  claim if is_far(quarters, point, a, b) { stays_beyond(quarters, point, a, b) }
+
+  prove every a_weight: Int {
+    every b_weight: Int {
+      if a_weight >= 0
+          and b_weight >= 0
+          and a_weight + b_weight > 0
+          and is_far(quarters, point, a, b) {
+        is_beyond(quarters, point, a, b, a_weight, b_weight)
+      }
+    }
+  } by {
+    nearest_is_measured(quarters, point, a, b, a_weight, b_weight)
+  }
 }
 
 proof fn nearest_is_measured(
