@@ -24,7 +24,7 @@ None.
 - Of peaks on exactly the same bearing, the nearer comes first. A peak right at the viewpoint has no bearing, and is only on the map.
 - A place that's given by bearing and distance is rounded to the centimeter. So two that are typed with one bearing can come in either order, and one that's typed on the view's edge can be just outside it.
 - Each viewpoint has its own direction and width of view, from 10° to 360°. Both edges count as in view.
-- On the terminal's skyline, a summit has both names or, if there's no room, only a pin. Names never sit right over or under another summit's pin, unless they're the selected summit's and have no other place. The list has them all.
+- On the terminal's skyline, a summit has all its names or, if there's no room, only a pin. Names never sit right over or under another summit's pin, unless they're the selected summit's and have no other place. The list has them all.
 - A selected summit that's hidden is marked × where it would be, unless a pin is in that cell. The word "hidden" is left out if it would be next to a pin.
 - The signboard grows wider to hold every name in full, and taller if leaders from far aside would run together. It doesn't name hidden summits at all. Leaders to summits on nearly one bearing come down side by side, swerve round each other's dots, and each turns in to its own. At an edge of the view they can go out into the board's margin.
 - The warning about a crowded board has a row of its own, under the export's message, until the next key. It names one pair, even if more clash.

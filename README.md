@@ -1,6 +1,6 @@
 # Lodge Mountain View Board
 
-Which mountain is which? Place peaks, ridges and roofs on a map in your terminal, and see a labeled skyline of what guests can really see from the terrace or the hill behind it. Then export it as a signboard, in SVG, with each summit's local and visitor names.
+Which mountain is which? Place peaks, ridges and roofs on a map in your terminal, and see a labeled skyline of what guests can really see from the terrace or the hill behind it. Then export it as a signboard, in SVG, with each summit's local and visitor names, or its one name.
 
 ## Run it
 
@@ -37,12 +37,17 @@ These hold for every map and viewpoint, in calls that return. Nothing is proved 
 **Which summits are labeled.** The screen and the signboard take their labels from one list.
 - A summit isn't labeled if any point of a drawn ridge or roof, or of a peak's own bulk, is in its line of sight. That allows for eye height and the Earth's curve, and takes a ridge to run straight between its points.
 - Every summit in the view that nothing hides is labeled once, unless the viewpoint is right on it. Only a summit in the view is called hidden. What's blamed for that is on the map, and is really in the way.
-- Labels are in exact order of bearing from the left edge of the view, across north too, with the nearer first on one bearing. Each has both names and the position of one peak.
+- Labels are in exact order of bearing from the left edge of the view, across north too, with the nearer first on one bearing. Each has the names and the position of one peak.
 
 **Where they go.** These proofs end at the positions that are handed to the painting code.
 - Each pin on the screen and each leader on the signboard has its own summit's position, and a later bearing is never to the left of an earlier one.
 - A visible summit has the same number on its pin and in the list, however that's scrolled.
-- The signboard's names run from left to right. Going by their estimated widths, they fit on the board and don't overlap. Their leaders come down the picture apart and in the same order, until they turn in to their summits.
+- The signboard's names run from left to right. Going by their estimated widths, they fit on the board and don't overlap. Each leader starts under its own label and ends on its own dot, and they enter the picture apart and in the same order.
+- Each export is checked, and the check passes only if no part of any leader touches another summit's dot, and no two dots touch. Showing the warning when it doesn't pass is only tested.
+
+**Names.**
+- A peak's form takes either name or both, and keeps what was typed. It's refused for having no name just when both are blank.
+- The names that a summit is shown by have each of its names once, and leave out only one that's blank. Writing them on the screen and the board is only tested.
 
 **Changes to the map.** These begin once a key has been turned into a change.
 - Each change does just what it says to the peaks, lines, viewpoints and title, and only renaming a peak alters its names.
@@ -61,7 +66,8 @@ These hold for every map and viewpoint, in calls that return. Nothing is proved 
 - The shape of a peak's own bulk and that it never hides its own summit, where the view's edges are, and that the nearest obstruction is the one blamed.
 - That columns and heights are true to scale. Generated maps, and a board made from 1,000 peaks, are checked against separate trigonometry.
 - Painting, and where the skyline puts names and the mark for a hidden summit. Tests read the SVG and the screen back, to see that names lead to their own summits, that dots are on the painted land, and that the right obstruction is marked. The width of a name on the signboard is an estimate, since the font is the printer's.
-- The keys and forms, including that they change what's selected, that every change goes through undo, and that only `y` confirms an export.
+- That two summits, or three on one bearing, come out clear. That the check finds leaders that touch each other, gives no warning for a clear board, and names a pair that really clash. Generated boards are read back and measured separately.
+- The keys and the rest of the forms, including that they change what's selected, that every change goes through undo, and that only `y` confirms an export.
 - That a map reads back as it was saved, and that the copy kept at exit is the latest. Saving is tried with a power cut, a full disk, two copies that save at once, and a file that's written over or removed.
 
 ## What's checked as it runs
