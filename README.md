@@ -46,7 +46,7 @@ These hold for every map and viewpoint, in calls that return. Nothing is proved 
 - Each export is checked, and the check passes only if no part of any leader touches another summit's dot, and no two dots touch. Showing the warning when it doesn't pass is only tested.
 
 **Names.**
-- A peak's form takes either name or both, and keeps what was typed. It's refused for having no name just when both are blank.
+- A peak's form is refused for having no name just when both are blank. If its names are accepted, they're the one or two that were typed.
 - The names that a summit is shown by have each of its names once, and leave out only one that's blank. Writing them on the screen and the board is only tested.
 
 **Changes to the map.** These begin once a key has been turned into a change.
