@@ -1,7 +1,7 @@
 # Notes
 
 ## Open questions
-None.
+- Should a list be refused if a peak that it adds has a local name that another of its rows goes by? With `Chuli,West` and a plain `Chuli`, both are added today, as the ticket's rules say. A second import changes nothing, but it's refused, since `Chuli` then fits two peaks.
 
 ## Rules that must always hold
 1. A summit that's behind a ridge or a roof is never labeled as visible, on the screen or on the signboard.
@@ -11,6 +11,9 @@ None.
 5. A ridge that I drew to a peak stays on that peak.
 6. My map is never lost, or written over by someone else's.
 7. On a board that's exported with no warning, each name leads to its own summit's dot and touches no other.
+8. An import happens whole or not at all, and importing the same file again changes nothing.
+9. An import never renames or removes a peak, or takes a ridge off one.
+10. The same latitude and longitude is the same place on the map, typed or imported, from any viewpoint, until I change the anchor.
 
 ## Other rules
 - Places are in meters east and north of the map's origin, to the centimeter, out to 500 km. Heights are from -500 to 9,000 m. North is the map's, with no allowance for a magnetic compass.
@@ -33,6 +36,15 @@ None.
 - In a form, Enter goes on to the next blank field, even a name that can stay blank, and finishes when there's none.
 - A typed name that has only invisible characters counts as blank. A file that has one still opens.
 - Numbers can be typed in any script's digits. A comma can only set off thousands.
+- The anchor ties one place on the map to a latitude and longitude, and can't be on a pole. It's saved and can be undone. It stays put when its viewpoint is walked or removed, and setting it again moves nothing. Empty and older maps have none.
+- A latitude and longitude is placed at its great-circle distance and starting bearing from the anchor, on a sphere of radius 6,371 km, to the nearest centimeter.
+- A latitude beyond 90°, a longitude beyond 180°, minutes or seconds of 60 or more, the other field's letter, and a minus with a letter are refused. `28.695°`, `28°41.7'`, `28 41 42` and small letters are read too, but `28 41` and `28,41` aren't.
+- The screen shows south and west with a minus.
+- `G` works wherever `g` does. `a` and `i` don't work while a line is being drawn or something is being moved.
+- A list can be any ordinary file, named by its full path or from the working folder. `~` isn't expanded.
+- A list's row is empty if its five columns are, and empty rows can come before the header. A short row's missing cells are blank. A row with a value beyond the header's last cell is bad, since that's how 8,167 looks without its quotes.
+- A row that's off the map must still have a good name and height, but can share its name with another row. A height of +4 in a list is 4 m above sea level.
+- A peak counts as moved even if only its height changes. An import clears the selection.
 - A signboard is written to the working folder, and replaces a file only after `y`.
 - A new map's file is created at its first change. A file that can't be read is left alone, and the program exits with 1.
 - If the map can't be saved, or someone else has changed its file, the screen says so at the next save. At exit it's kept in unsaved-NUMBER.json, or printed if that fails too, and the exit code is 1. So is a map whose file was changed or removed after its last save, unless this run only looked at it.
