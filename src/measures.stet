@@ -10,10 +10,9 @@ pub fn meters(length: Int) -> Text {
   Meters.units(length).text().with_commas().without_trailing_zeros()
 }
 
-// Reads a number in the digits of any script. A comma can only set off thousands, so 2,5 isn't 25.
-pub fn read_hundredths(typed: Str) -> Int? {
+pub fn with_ascii_digits(typed: Str) -> Text {
   var text = ""
-  for char in typed.trim_prefix("+").chars {
+  for char in typed.chars {
     if unicode.digit_value(char) is some(digit) {
       text.add_int(digit)
     } else {
@@ -21,6 +20,12 @@ pub fn read_hundredths(typed: Str) -> Int? {
     }
   }
 
+  text
+}
+
+// Reads a number in the digits of any script. A comma can only set off thousands, so 2,5 isn't 25.
+pub fn read_hundredths(typed: Str) -> Int? {
+  text = with_ascii_digits(typed.trim_prefix("+"))
   plain = text.replace(",", "")
   if plain != text and plain.with_commas() != text { return none }
   Meters.read(plain)?.units
