@@ -3,6 +3,7 @@ import ./chart { Chart, Place, place_of }
 import ./compass { Arc }
 import ./drawing { Sketch }
 import ./exporting { Export }
+import ./globe { Anchor }
 import ./moving { Load }
 import ./panorama { Panorama }
 import ./questions { Question }
@@ -84,6 +85,16 @@ pub fn App.need_selection(edit self) -> Item? {
   if @selected is none { @say("Select something first, with Tab or the cursor.") }
   @selected
 }
+
+pub fn App.need_anchor(edit self) -> Bool {
+  if @map.anchor is none {
+    @say("Press a first, to anchor the map at the viewpoint's latitude and longitude.")
+  }
+
+  @map.anchor is not none
+}
+
+pub fn App.anchor(self) -> Anchor { @map.anchor else panic("the form opens only with an anchor") }
 
 // A whole line isn't at any one spot.
 pub fn App.spot_of(self, item: Item) -> Spot? {

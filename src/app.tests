@@ -82,6 +82,8 @@ const gestures: List<Text> = [
   "pA\rB\r7000\r",
   "nHut\r+2\r",
   "g20\r900\r",
+  "G28.5\r83.7\r",
+  "a28\r84\r",
   "\tr\t \rLink\r",
   "co+9\rl \r\rShed\r",
 ]

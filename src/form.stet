@@ -1,5 +1,7 @@
 // A few fields to fill in, and the checks on what's typed in them.
 import unicode
+import ./angles
+import ./globe { Location }
 import ./measures { meters }
 import ./space { Coordinate, Height, Spot }
 import ./survey { Name, Names, looks_blank }
@@ -13,6 +15,8 @@ pub table Field | label: Str {
   north         | "North (m)"
   bearing       | "Bearing (°)"
   distance      | "Distance (m)"
+  latitude      | "Latitude"
+  longitude     | "Longitude"
   title         | "Title"
   file          | "File name"
 }
@@ -97,6 +101,18 @@ pub fn Form.spot(self, ground: Height) -> Spot {
     east: @number(:east, -space.map_reach, space.map_reach),
     north: @number(:north, -space.map_reach, space.map_reach),
   }
+}
+
+pub fn Form.location(self) -> Location {
+  latitude = angles.read_latitude(@typed(:latitude)) catch bad {
+    fail Mistake { field: :latitude, message: bad.message }
+  }
+
+  longitude = angles.read_longitude(@typed(:longitude)) catch bad {
+    fail Mistake { field: :longitude, message: bad.message }
+  }
+
+  Location { latitude, longitude }
 }
 
 test "a height is read from sea level or from the ground" {

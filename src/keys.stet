@@ -13,7 +13,8 @@ pub const help = """
   < >    narrower, wider               f      fit the whole map
   Tab    next summit (Shift: back)     c      go to the viewpoint
   b      show what blocks it           g      go by bearing, distance
-  z      big skyline, big map, both    Space  next thing in this cell
+  z      big skyline, big map, both    G      go to a latitude, longitude
+                                       Space  next thing in this cell
 
   ADD AT THE CURSOR                    CHANGE WHAT'S SELECTED
   p      peak                          e      edit names and numbers
@@ -21,6 +22,7 @@ pub const help = """
   o      roof                          d      remove
   n      viewpoint                     u U    undo, redo
 
+  a      anchor the map at the viewpoint's latitude and longitude
   x      export the signboard          q      quit (the map saves itself)
 
   ▲ peak   @ you   o other viewpoint   × line of sight is cut
@@ -66,6 +68,7 @@ fn edit_map(edit app: App, key: Key) -> Bool {
     :char('m') => if app.need_selection() is some(item) { moving.pick_up(edit app, item) }
     :char('n') => ask(edit app, :new_viewpoint)
     :char('d') | :delete => if app.need_selection() is some(item) { app.remove(item) }
+    :char('a') => ask(edit app, :set_anchor)
     :char('x') => ask(edit app, :export)
     :char('u') => app.undo()
     :char('U') => app.redo()
@@ -96,6 +99,7 @@ fn look_around(edit app: App, key: Key, has_shift: Bool) -> Bool {
     :char(' ') => app.select_next_at_cursor()
     :char('b') => app.show_obstruction()
     :char('g') => ask(edit app, :go_to)
+    :char('G') => if app.need_anchor() { ask(edit app, :go_to_location) }
     :char('c') => app.select(:viewpoint(app.standing))
     :char('v') => app.next_viewpoint()
     else => return steer(edit app, key, has_shift)

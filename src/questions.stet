@@ -4,10 +4,21 @@ import ./chart { Place }
 import ./drawing
 import ./exporting { Export }
 import ./form { Form, Mistake, name_entries, spot_entries }
+import ./globe { Anchor, OffPole }
 import ./space { Coordinate, Spot }
 import ./survey { Peak, Viewpoint }
 
-pub type Purpose = new_peak | new_viewpoint | new_point | new_line | revise(Item) | go_to | export
+pub type Purpose =
+  | new_peak
+  | new_viewpoint
+  | new_point
+  | new_line
+  | revise(Item)
+  | go_to
+  | go_to_location
+  | set_anchor
+  | export
+
 pub data Question { purpose: Purpose, form: Form }
 
 pub fn ask(edit app: App, purpose: Purpose) {
@@ -40,6 +51,11 @@ fn form_for(app: App, purpose: Purpose) -> Form {
     :go_to => Form {
       title: "Go out from the viewpoint",
       entries: [(:bearing, ""), (:distance, "")],
+    }
+    :go_to_location => Form { title: "Go to a place", entries: [(:latitude, ""), (:longitude, "")] }
+    :set_anchor => Form {
+      title: "Anchor the map at {app.viewpoint().name}",
+      entries: [(:latitude, ""), (:longitude, "")],
     }
     :revise(:peak(index)) => {
       peak = app.map.peaks[index]
@@ -99,6 +115,11 @@ pub fn answer(edit app: App, question: Question) {
       app.export = export
     }
     :go_to => app.put_cursor(destination(app.viewpoint().spot, filled))
+    :go_to_location => app.put_cursor(place_on_map(app.anchor(), filled))
+    :set_anchor => {
+      app.change([:set_anchor(anchor_at(app.viewpoint().spot, filled))])
+      app.say("The map is anchored at {app.viewpoint().name}.")
+    }
   }
 
   app.question = none
@@ -126,4 +147,16 @@ fn destination(from: Spot, filled: Form) -> Place {
     east: Coordinate.of(from.east + space.rounded(distance * angle.sin())) else fail off_the_map,
     north: Coordinate.of(from.north + space.rounded(distance * angle.cos())) else fail off_the_map,
   }
+}
+
+fn place_on_map(anchor: Anchor, filled: Form) -> Place {
+  anchor.place(filled.location())
+    else fail Mistake { field: :latitude, message: "and longitude are off the map" }
+}
+
+fn anchor_at(spot: Spot, filled: Form) -> Anchor {
+  location = filled.location()
+  latitude = OffPole.of(location.latitude)
+    else fail Mistake { field: :latitude, message: "can't put the anchor on a pole" }
+  Anchor { east: spot.east, north: spot.north, latitude, longitude: location.longitude }
 }

@@ -122,3 +122,70 @@ test "a name that was saved twice is one name, and can be given a second" {
   owner.press("u\t")
   expect owner.screen.count("Lhotse") == 3 and not owner.screen.contains("ल्होत्से")
 }
+
+const due_north = Place { east: 0, north: 1_111_949 }
+
+test "a peak is placed by latitude and longitude" {
+  expect after("G28.5\r83.7\rp").app.question?.form.entries.last_items(2)
+    == [(:east, "0"), (:north, "11,119.49")]
+}
+
+test "a latitude and longitude is one place, however it's written and wherever the viewpoint is" {
+  // From the terrace, from the hill, after walking the terrace and after removing it.
+  var owner = after(each("", "v", "wKKL}\r", "cd"))
+  is_reopened = each(false, true)
+  if is_reopened {
+    owner = Driver.new(json.decode_saved<Survey>(storage.to_json(owner.app.map)))
+  }
+
+  for typed in ["28°41′42\u{2033}N\r83° 29' 15\" E", "२८.६९५\r83.48750000000000"] {
+    owner.press("G28.5\r83.7\r")
+    expect owner.app.chart.cursor == due_north
+    owner.press("G{typed}\r")
+    expect owner.app.chart.cursor == Place { east: -2_072_709, north: 3_282_084 }
+  }
+}
+
+test "G says why it refuses, and leaves the cursor where it was" {
+  (typed, reason) = each(
+    ("91\r83.7", "Latitude can't be beyond 90°."),
+    ("28°60'0\"\r83.7", "below 60"),
+    ("28.5E\r83.7", "not E or W"),
+    ("-28.5S\r83.7", "not both"),
+    ("28.5\r181", "Longitude can't be beyond 180°."),
+    ("83.7\r28.4", "off the map"),
+  )
+
+  refused = after("G28.5\r83.7\rG{typed}\r")
+  expect refused.screen.contains(reason) and refused.app.chart.cursor == due_north
+}
+
+test "G finds a ridge's next point" {
+  expect after("\trG28.5\r83.7\r 4000\r\rSpur\r").app.map.lines[7].points[1]
+    == Spot { east: 0, north: 1_111_949, height: 400_000 }
+}
+
+test "an empty or an older map has no anchor until a is pressed" {
+  older = """
+    \{"title": "Old", "viewpoints": [\{"name": "Terrace", "arc": \{"facing": 0, "width": 120},
+      "spot": \{"east_cm": 0, "north_cm": 0, "height_cm": 287000}}], "peaks": [], "lines": []}
+    """
+  var owner = Driver.new(each(sample.empty(), json.decode_saved<Survey>(older)))
+  owner.press("G")
+  expect owner.screen.contains("Press a first") and owner.app.question is none
+  owner.press("a16.8S\r179.95E\rG-16.8\r-179.95\r")
+  expect owner.app.chart.cursor == Place { east: 1_064_491, north: -268 }
+}
+
+test "anchoring again moves nothing, and can be undone" {
+  var owner = after("va28.4\r83.7\rG28.5\r83.7\r")
+  expect owner.app.map.peaks == sample.ghorepani().peaks
+  expect owner.app.chart.cursor == Place { east: -105_000, north: 1_105_949 }
+  owner.press("uG28.5\r83.7\r")
+  expect owner.app.chart.cursor == due_north
+}
+
+test "the anchor can't be on a pole" {
+  refused = after("a{each("90", "-90", "90°0'0\"S")}\r0\r")
+  expect refused.screen.contains("on a pole") and refused.app.map == sample.ghorepani()
+}

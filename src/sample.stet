@@ -1,11 +1,20 @@
 // The map that a new file starts with: a lodge at Ghorepani, below Poon Hill. The peaks are about
 // where they really are, and the ridges and the roof are sketches.
+import ./angles { degree }
 import ./compass { Arc }
+import ./globe { Anchor }
 import ./space { Spot, meter }
 import ./survey { Change, Line, Names, Peak, Survey, Viewpoint }
 
 fn at(east: Int, north: Int, height: Int) -> Spot {
   Spot { east: east * meter, north: north * meter, height: height * meter }
+}
+
+const anchor = Anchor {
+  east: 0,
+  north: 0,
+  latitude: 284 * degree / 10,
+  longitude: 837 * degree / 10,
 }
 
 const gurja = at(-41_400, 30_300, 7193)
@@ -99,7 +108,7 @@ pub fn ghorepani() -> Survey {
   hill = Viewpoint { name: "Hill", spot: at(-1050, -60, 3210), arc }
   var map = Survey.new("Ghorepani Mountain View", [terrace, hill])
   changes = peaks.map(each => Change.add_peak(each)) + lines.map(each => Change.add_line(each))
-  for change in changes {
+  for change in changes + [:set_anchor(anchor)] {
     map.apply(change) catch _ { panic("the sample's peaks are apart") }
   }
 

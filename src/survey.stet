@@ -2,6 +2,7 @@
 import json { Json }
 import unicode
 import ./compass { Arc }
+import ./globe { Anchor }
 import ./space { Spot }
 
 pub type Name = Text where is_name(it), "can't be blank or have control characters"
@@ -53,6 +54,7 @@ pub type Survey {
   pub readonly viewpoints: Viewpoints,
   pub readonly peaks: List<Peak> = [],
   pub readonly lines: List<Line> = [],
+  pub readonly anchor: Anchor? = none,
 }
   // Two peaks at one spot would share their ridges, and the first to leave would take them all.
   // allow(slow-guard): every redraw also compares each peak with every other.
@@ -73,6 +75,7 @@ pub fn Survey.new(take title: Name, take viewpoints: Viewpoints) -> Survey {
 // A Size is a position in one of the survey's lists. A corner is a line's point that isn't a peak.
 pub type Change =
   | set_title(Name)
+  | set_anchor(Anchor)
   | add_peak(Peak)
   | rename_peak(Size, Names)
   | move_peak(Size, Spot)
@@ -138,7 +141,7 @@ pub fn Survey.apply(edit self, change: Change) {
     stays_joined(old self, self)
   }
 
-  // This is all that it does to the viewpoints and the title.
+  // This is all that it does to the viewpoints, the title and the anchor.
   claim if succeeds {
     match change {
       :add_viewpoint(viewpoint) => @viewpoints == old @viewpoints + [viewpoint]
@@ -150,9 +153,11 @@ pub fn Survey.apply(edit self, change: Change) {
   }
 
   claim @title == if change is :set_title(title) { title } else { old @title }
+  claim if change is :set_anchor(anchor) { @anchor == anchor } else { @anchor == old @anchor }
 
   match change {
     :set_title(title) => @title = title
+    :set_anchor(anchor) => @anchor = anchor
     :add_peak(peak) => {
       if @has_peak_at(peak.spot) { fail Refusal.peak_is_there }
       @peaks.push(peak)
