@@ -33,6 +33,9 @@ pub fn read_longitude(typed: Str) -> Longitude {
   Longitude.of(signed(number, letter, :past_half_turn)) else fail BadAngle.past_half_turn
 }
 
+// In degrees, with a minus for south or west.
+pub fn to_five_decimals(angle: Int) -> Text { (F64(angle) / F64(degree)).round_to(5).to_fixed(5) }
+
 // Returns the number, with plain digits, marks and spaces, and its final letter if it has one.
 fn without_letter(typed: Str) -> (Text, u8?) {
   var plain = ""

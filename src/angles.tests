@@ -61,3 +61,6 @@ test "any text is read or refused" (typed: Text) {
   angle = read_longitude(typed) catch _ { return }
   expect angle.abs() <= 180 * degree
 }
+
+expect to_five_decimals(read_longitude("179.999996W")) == "-180.00000"
+expect to_five_decimals(-degree / 2) == "-0.50000" and to_five_decimals(-1) == "0.00000"

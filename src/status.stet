@@ -1,5 +1,6 @@
 // Says in words what's under the cursor, and what's wrong with a signboard.
 import extra/tui
+import ./angles { to_five_decimals }
 import ./app { App, Item }
 import ./legend
 import ./measures { meters, rough_length }
@@ -14,6 +15,12 @@ pub fn cursor(app: App, view: Panorama) -> Text {
   offset = Offset { east: place.east - stand.east, north: place.north - stand.north }
   if not offset.has_bearing() { return "at viewpoint" }
   "{rough_length(offset.distance())} at {measures.bearing(offset)}"
+}
+
+// The cursor's latitude and longitude, if the map has an anchor.
+pub fn location(app: App) -> Text? {
+  here = (try app.map.anchor).location(app.chart.cursor)
+  "{to_five_decimals(here.latitude)}, {to_five_decimals(here.longitude)}"
 }
 
 // Returns two lines.

@@ -54,6 +54,11 @@ fn map_and_legend(edit app: App, map: Survey, view: Panorama) {
       () => ui.with_size((columns, rows) => {
         app.resize_map(columns, rows)
         ui.canvas((edit frame) => plan.draw(edit frame, app, map, view))
+
+        // This lies on the panel's bottom border, so it takes no room from the map.
+        if status.location(app) is some(location) {
+          ui.overlay(:below, () => ui.label(" {location} "))
+        }
       }),
     )
 

@@ -76,3 +76,23 @@ test "the help and the hints fit on an ordinary terminal" {
   reader.press("q")
   expect not reader.screen.contains("LOOK") and not reader.session.has_quit()
 }
+
+test "the cursor's latitude and longitude show whenever the map does" {
+  var reader = Driver.new(sample.ghorepani(), each((80, 24), (200, 50)))
+  reader.press("G28°41'42\"N\r83°29'15\"E\r")
+
+  // With a big map, a message, a form, and a line being drawn.
+  reader.press(each("", "zz", "u", "p", "r5000\r"))
+  expect reader.screen.contains("╰ 28.69500, 83.48750 ─")
+}
+
+test "they need an anchor, follow the cursor, and fit at their longest" {
+  var reader = Driver.new(sample.empty(), (80, 24))
+  expect not reader.screen.contains("╰ ")
+  reader.press("a16.8S\r179.999E\r")
+  expect reader.screen.contains("╰ -16.80000, 179.99900 ─")
+
+  // This is 500 m east, across the date line.
+  reader.press("l")
+  expect reader.screen.contains("╰ -16.80000, -179.99630 ─")
+}
