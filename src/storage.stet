@@ -85,10 +85,6 @@ JustPeaks is Json
 
 fn find_twins(bytes: [u8]) -> Twins? {
   peaks = try json.try_decode<JustPeaks>(try bytes.utf8())?.peaks
-  for i, peak in peaks {
-    earlier = peaks[..i].first_where(other => other.spot == peak.spot) else continue
-    return Twins { first: earlier.names.visitor, second: peak.names.visitor }
-  }
-
-  none
+  (first, second) = try survey.find_twins(peaks)
+  Twins { first: peaks[first].names.visitor, second: peaks[second].names.visitor }
 }

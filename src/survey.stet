@@ -66,6 +66,18 @@ spec fn are_apart(peaks: [Peak]) -> Bool {
   }
 }
 
+// Returns the positions of two peaks on one spot, the earlier first.
+pub fn find_twins(peaks: [Peak]) -> (Size, Size)? {
+  claim (result is none) == are_apart(peaks)
+
+  for later, peak in peaks {
+    earlier = peaks[..later].find_where(other => other.spot == peak.spot) else continue
+    return (earlier, later)
+  }
+
+  none
+}
+
 pub Survey is Json { is_saved = true }
 
 pub fn Survey.new(take title: Name, take viewpoints: Viewpoints) -> Survey {
@@ -80,6 +92,7 @@ pub type Change =
   | rename_peak(Size, Names)
   | move_peak(Size, Spot)
   | remove_peak(Size)
+  | place_peaks(spots: List<Spot>, added: List<Peak>)  // `spots` has one for each peak on the map
   | add_line(Line)
   | rename_line(Size, Name)
   | remove_line(Size)
@@ -102,6 +115,7 @@ pub fn Survey.apply(edit self, change: Change) {
   claim fails == match change {
     :add_peak(peak) => is_summit(old @peaks, peak.spot)
     :move_peak(at, to) => to != (old @peaks)[at].spot and is_summit(old @peaks, to)
+    :place_peaks(spots, added) => not are_apart(placed(old @peaks, spots, added))
     :move_corner(from, _) => is_summit(old @peaks, from)
     :remove_corner(line, _) => (old @lines)[line].points.size == 2
     :remove_viewpoint(_) => (old @viewpoints).size == 1
@@ -115,6 +129,7 @@ pub fn Survey.apply(edit self, change: Change) {
       :remove_peak(at) => @peaks == (old @peaks)[..at] + (old @peaks)[at + 1..]
       :rename_peak(at, names) => is_replaced(old @peaks, @peaks, at, names, (old @peaks)[at].spot)
       :move_peak(at, to) => is_replaced(old @peaks, @peaks, at, (old @peaks)[at].names, to)
+      :place_peaks(spots, added) => is_placed(old @peaks, @peaks, spots, added)
       else => @peaks == old @peaks
     }
   }
@@ -132,6 +147,7 @@ pub fn Survey.apply(edit self, change: Change) {
       :move_peak(at, to) => is_carried(old @lines, @lines, (old @peaks)[at].spot, to)
       :move_corner(from, to) => is_carried(old @lines, @lines, from, to)
         and every peak in @peaks { peak.spot != from }
+      :place_peaks(spots, _) => is_following(old @lines, @lines, old @peaks, spots)
       else => @lines == old @lines
     }
   }
@@ -170,6 +186,13 @@ pub fn Survey.apply(edit self, change: Change) {
       @peaks[at].spot = to
     }
     :remove_peak(at) => _ = @peaks.remove(at)
+    :place_peaks(spots, added) => {
+      // The peaks all move at once, so that one can take the spot that another leaves.
+      peaks = placed(@peaks, spots, added)
+      if find_twins(peaks) is not none { fail Refusal.peak_is_there }
+      @lines = following(@lines, @peaks, spots)
+      @peaks = peaks
+    }
     :add_line(line) => @lines.push(line)
     :rename_line(at, name) => @lines[at].name = name
     :remove_line(at) => _ = @lines.remove(at)
@@ -256,5 +279,44 @@ fn carried(lines: [Line], from: Spot, to: Spot) -> List<Line> {
   lines.map(line => Line {
     ..line,
     points: line.points.map(point => if point == from { to } else { point }),
+  })
+}
+
+pub spec fn is_placed(before: [Peak], after: [Peak], spots: [Spot], added: [Peak]) -> Bool {
+  spots.size == before.size
+    and after.size == before.size + added.size
+    and after[before.size..] == added
+    and every i, peak in before { after[i].names == peak.names and after[i].spot == spots[i] }
+}
+
+pub fn placed(peaks: [Peak], spots: [Spot], added: [Peak]) -> List<Peak> {
+  require spots.size == peaks.size
+  claim is_placed(peaks, result, spots, added)
+
+  List.filled_by(peaks.size, i => Peak { ..peaks[i], spot: spots[i] }) + added
+}
+
+// A point that's on a peak goes with that peak, and any other stays.
+spec fn is_following(before: [Line], after: [Line], peaks: [Peak], spots: [Spot]) -> Bool {
+  after.size == before.size and every i in 0..after.size {
+    is_same_line(before[i], after[i])
+      and after[i].points.size == before[i].points.size
+      and every j, point in before[i].points {
+        (is_summit(peaks, point) or after[i].points[j] == point) and every p, peak in peaks {
+          if peak.spot == point { spots.get(p) == after[i].points[j] }
+        }
+      }
+  }
+}
+
+fn following(lines: [Line], peaks: [Peak], spots: [Spot]) -> List<Line> {
+  claim if are_apart(peaks) { is_following(lines, result, peaks, spots) }
+
+  lines.map(line => Line {
+    ..line,
+    points: line.points.map(point => {
+      index = peaks.find_where(peak => peak.spot == point) else return point
+      spots[index]
+    }),
   })
 }

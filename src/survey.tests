@@ -19,6 +19,15 @@ test "a peak takes its names and its ridge with it" {
   expect map.lines[0].points == [at(9000, 9000, 6500), col, east]
 }
 
+test "peaks that change places each take their own end of the ridge" {
+  var map = two_peaks()
+  saddle = Peak { names: Names { local: "La", visitor: "Saddle" }, spot: col }
+  map.apply(:place_peaks([east, west], [saddle]))
+  expect map.peaks.map(peak => peak.spot) == [east, west, col]
+  expect map.peaks.map(peak => peak.names.local) == ["West Himal", "East Himal", "La"]
+  expect map.lines[0].points == [east, col, west]
+}
+
 test "removing a peak leaves the ridge and the other peak's names" {
   var map = two_peaks()
   map.apply(:remove_peak(0))
@@ -36,6 +45,8 @@ test "changes that would break the map are refused" {
   var map = two_peaks()
   expect map.apply(:move_peak(0, east)) fails :peak_is_there
   expect map.apply(add_peak("Twin", east)) fails :peak_is_there
+  expect map.apply(:place_peaks([col, col], [])) fails :peak_is_there
+  expect map.apply(:place_peaks([col, east], [two_peaks().peaks[1]])) fails :peak_is_there
   expect map.apply(:move_corner(east, col)) fails :peak_is_there
   expect map.apply(:remove_viewpoint(0)) fails :last_viewpoint
   map.apply(:remove_corner(0, 1))
