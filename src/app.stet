@@ -30,6 +30,7 @@ pub data App {
   layout: Layout = :both,
   question: Question? = none,
   export: Export? = none,
+  file_to_import: Text? = none,
   shows_help: Bool = false,
   // This is shown until the next key.
   notice: Text = "",

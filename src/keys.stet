@@ -23,6 +23,7 @@ pub const help = """
   n      viewpoint                     u U    undo, redo
 
   a      anchor the map at the viewpoint's latitude and longitude
+  i      import a list of peaks from a CSV file
   x      export the signboard          q      quit (the map saves itself)
 
   ▲ peak   @ you   o other viewpoint   × line of sight is cut
@@ -69,6 +70,7 @@ fn edit_map(edit app: App, key: Key) -> Bool {
     :char('n') => ask(edit app, :new_viewpoint)
     :char('d') | :delete => if app.need_selection() is some(item) { app.remove(item) }
     :char('a') => ask(edit app, :set_anchor)
+    :char('i') => if app.need_anchor() { ask(edit app, :import_list) }
     :char('x') => ask(edit app, :export)
     :char('u') => app.undo()
     :char('U') => app.redo()

@@ -8,6 +8,7 @@ import terminal
 import extra/term_ui as ui
 import ./app { App }
 import ./exporting
+import ./importing
 import ./questions
 import ./sample
 import ./storage { MapFile }
@@ -64,6 +65,7 @@ fn run_on_screen(path: Path, edit state: State) -> u8 {
   (ending, received) = terminal.full_screen(time_to_stop, screen => with ScreenIo = screen.io() {
     ui.run(edit state, screen_options, (edit draft, edit provider) => with ui.View = edit provider {
       view.show(edit draft.app)
+      importing.carry_out(edit draft.app)
       exporting.carry_out(edit draft.app, path)
       autosave(path, edit draft)
     })

@@ -107,6 +107,15 @@ test "an empty map begins by asking how high the terrace is"
   expect map.peaks.is_empty() and map.viewpoints[0].spot.height == 344_000
 }
 
+test "an import is saved, and the keys typed right after it reach the map" {
+  run_as_written()
+  io.save("peaks.csv", "local,visitor,latitude,longitude,height\nSeto,,28.5,83.7,6000")
+  Stdin.after(1s, "ipeaks.csv\r.q")
+  expect main() == 0 and saved_facing() == 10
+  map = open("lodge.json", true).app.map
+  expect map.peaks[8].spot.north == 1_111_949 and map.anchor == sample.ghorepani().anchor
+}
+
 test "--empty doesn't clear a map that's already there" {
   io.save("lodge.json", storage.to_json(sample.ghorepani()))
   app = open("lodge.json", true).app

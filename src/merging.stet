@@ -25,6 +25,15 @@ pub fn Merge.new(peaks: [Peak], rows: [Row]) -> Merge {
   Merge { spots, added }
 }
 
+pub fn Merge.count_moved(self, peaks: [Peak]) -> Int {
+  var count = 0
+  for index, peak in peaks {
+    if @spots[index] != peak.spot { count += 1 }
+  }
+
+  count
+}
+
 // A row with no visitor name has its local name as both.
 fn is_named_by(peak: Peak, row: Row) -> Bool {
   peak.names.local == row.peak.names.visitor or peak.names.visitor == row.peak.names.visitor

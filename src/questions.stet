@@ -17,6 +17,7 @@ pub type Purpose =
   | go_to
   | go_to_location
   | set_anchor
+  | import_list
   | export
 
 pub data Question { purpose: Purpose, form: Form }
@@ -48,6 +49,7 @@ fn form_for(app: App, purpose: Purpose) -> Form {
         (:file, "{exporting.suggested_stem(app.viewpoint().name)}.svg"),
       ],
     }
+    :import_list => Form { title: "Import a list of peaks", entries: [(:file, "")] }
     :go_to => Form {
       title: "Go out from the viewpoint",
       entries: [(:bearing, ""), (:distance, "")],
@@ -113,6 +115,10 @@ pub fn answer(edit app: App, question: Question) {
       export = Export { stem: filled.name(:file).trim_suffix(".svg") }
       app.change([:set_title(filled.name(:title))])
       app.export = export
+    }
+    :import_list => {
+      app.file_to_import = filled.name(:file)
+      return  // The form stays open until the file has been accepted.
     }
     :go_to => app.put_cursor(destination(app.viewpoint().spot, filled))
     :go_to_location => app.put_cursor(place_on_map(app.anchor(), filled))

@@ -171,7 +171,7 @@ test "an empty or an older map has no anchor until a is pressed" {
       "spot": \{"east_cm": 0, "north_cm": 0, "height_cm": 287000}}], "peaks": [], "lines": []}
     """
   var owner = Driver.new(each(sample.empty(), json.decode_saved<Survey>(older)))
-  owner.press("G")
+  owner.press(each("G", "i"))
   expect owner.screen.contains("Press a first") and owner.app.question is none
   owner.press("a16.8S\r179.95E\rG-16.8\r-179.95\r")
   expect owner.app.chart.cursor == Place { east: 1_064_491, north: -268 }

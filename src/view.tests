@@ -72,7 +72,7 @@ test "the help and the hints fit on an ordinary terminal" {
   reader.press("?")
   expect reader.screen.contains("saves itself)") and reader.screen.contains("sight is cut")
   expect keys.help.lines().all(line => reader.screen.contains(line))
-  expect ["G      go to", "a      anchor"].all(key => reader.screen.contains(key))
+  expect ["G      go to", "a      anchor", "i      import"].all(key => reader.screen.contains(key))
   reader.press("q")
   expect not reader.screen.contains("LOOK") and not reader.session.has_quit()
 }
