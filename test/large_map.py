@@ -1,7 +1,9 @@
 #!/usr/bin/env python3
 """Exports a large map from the built program, and checks the board against plain trigonometry."""
-import fcntl, json, math, os, pty, random, select, struct, subprocess, termios
+import json, math, random
 import xml.etree.ElementTree as xml
+
+from typist import type_into_program
 
 EYE = 3001.6
 EARTH_RADIUS = 6_371_000 * 7 / 6
@@ -40,24 +42,6 @@ def peak_hides(peak, summit):
     return 0 < depth < summit[1] and up / depth >= summit[2] / summit[1]
 
 
-def type_into_program(keys):
-    ours, theirs = pty.openpty()
-    fcntl.ioctl(theirs, termios.TIOCSWINSZ, struct.pack("4H", 50, 200, 0, 0))
-    program = subprocess.Popen([os.environ["PROGRAM"], "large.json"], stdin=theirs, stdout=theirs)
-    try:
-        screen = b""
-        for _ in range(6000):
-            if select.select([ours], [], [], 0.01)[0]:
-                screen += os.read(ours, 1 << 16)
-            if keys and b"visible" in screen:
-                keys = keys[os.write(ours, keys):]
-            if program.poll() is not None:
-                break
-        assert program.returncode == 0, screen[-500:]
-    finally:
-        program.kill()
-
-
 peaks = [somewhere(rng.uniform(0, 360), 15_000, 90_000, 4000, 8800) for _ in range(1000)]
 ridges = [
     [somewhere(start + 2 * i, 8000, 40_000, 3000, 4500) for i in range(6)]
@@ -75,7 +59,7 @@ with open("large.json", "w") as file:
     }, file)
 
 # After this turn of 5°, the view begins at 195°.
-type_into_program(b".x\rq")
+type_into_program("large.json", b".x\rq")
 with open("large.json", encoding="utf-8") as file:
     assert json.load(file)["viewpoints"][0]["arc"]["facing"] == 5
 
