@@ -11,6 +11,9 @@ pub fn carry_out(edit app: App) {
   // **The list's file is never changed.**
   claim never uses files except [files.read]
 
+  // **An import is whole or not at all.** If the map changes, one undo brings back the old one.
+  claim app.map == old app.map or (app.question is none and app.past.last()?.value == old app.map)
+
   name = app.file_to_import.take() else return
   put_on_map(edit app, peak_list.read(read_file(name), app.anchor())) catch e {
     reason = match e {

@@ -60,7 +60,7 @@ pub type Survey {
   // allow(slow-guard): every redraw also compares each peak with every other.
   claim are_apart(@peaks)
 
-spec fn are_apart(peaks: [Peak]) -> Bool {
+pub spec fn are_apart(peaks: [Peak]) -> Bool {
   every later in 0..peaks.size {
     every earlier in 0..later { peaks[earlier].spot != peaks[later].spot }
   }
