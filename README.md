@@ -24,6 +24,28 @@ Try these in order on the sample:
 
 Give a ridge a point at least every 10 km. It runs straight between its points while the Earth curves, and that keeps the dip in its middle under 2 m.
 
+## Latitude and longitude
+
+`a` asks for the viewpoint's latitude and longitude, and anchors the map there. The sample is already anchored at its terrace, at 28.4, 83.7. On an empty or an older map, press `a` first. Anchoring again moves nothing that's already placed.
+
+`G` then sends the cursor to a latitude and longitude, and the map's bottom border shows the cursor's own. Write `28.695` or `28°41'42"`, with a minus or a final N, S, E or W if you need one.
+
+## Importing a list
+
+Save a list from your spreadsheet as UTF-8 CSV, such as this peaks.csv:
+
+    local,visitor,latitude,longitude,height
+    धवलागिरि,Dhaulagiri,28.695,83.4875,"8,167"
+    ,Dhampus Peak,28.8,83.6167,6012
+    ,K2,35.8825,76.5133,8611
+
+Press `i`, and type `peaks.csv` `Enter`, or the file's path if it's in another folder. On the sample, that says "Imported: 1 added, 1 moved, 0 unchanged, 1 off the map." One `u` undoes it all.
+
+- The five columns can be in any order or case, and others are ignored. Heights are in meters above sea level.
+- A row goes by its visitor name, or its local name if that's blank. It belongs to the peak with exactly that as either name, or else to one on exactly its spot, height included. That peak takes the row's place and height, and keeps its names and ridges.
+- Any other row adds a peak, unless it's off the map. Peaks that aren't listed stay.
+- Nothing is imported if a row is bad or fits two peaks, if two rows go by one name or belong to one peak, or if two peaks would end up on one spot. The form says which rows to mend.
+
 ## Crowded boards
 
 A board is clear if no leader touches another summit's dot or leader, and no two dots touch. Two summits with no others close by always come out clear, anywhere in the view, if a dot would fit between their dots. So do three like that on one bearing. A dot is 8 units across, in a picture that's at least 1,600 wide, so in a 120° view it's enough for two summits to be 1.3° apart in bearing.
@@ -50,14 +72,20 @@ These hold for every map and viewpoint, in calls that return. Nothing is proved 
 - The names that a summit is shown by have each of its names once, and leave out only one that's blank. Writing them on the screen and the board is only tested.
 
 **Changes to the map.** These begin once a key has been turned into a change.
-- Each change does just what it says to the peaks, lines, viewpoints and title, and only renaming a peak alters its names.
+- Each change does just what it says to the peaks, lines, viewpoints, title and anchor, and only renaming a peak alters its names.
 - A change is refused only if it would put two peaks on one spot, pull a line's corner off a peak, leave a line with one point or remove the last viewpoint. The map then stays as it was.
 - No change puts two peaks on one spot. A ridge stays on its peak until the peak, the ridge or that point is removed, and removing a peak leaves its ridges.
 - Making a change keeps the earlier map for undo, and neither undo nor redo loses one.
 - When a removal, an undo or a redo changes the number of viewpoints, the view stays on the same one, unless that one went.
 
+**Imports.** These begin once a file's rows have been read and placed. The rows make a plan, and one change to the map carries it out. Handing the plan to that change is only tested.
+- If a list is accepted, its plan gives each row's peak the row's spot, adds each row that has no peak, and moves or adds nothing else.
+- The change is made whole or not at all. It renames and removes no peak, and every ridge follows its own peak, even when two change places.
+- If an import changes the map, the earlier map is the next one for undo.
+- If the same rows are accepted again straight afterward, they move nothing and add nothing.
+
 **Files.** These rely on what Stet's library says of its file calls.
-- Only saving the map and a confirmed export can replace a file. The export first checks that it isn't the map's.
+- Only saving the map and a confirmed export can replace a file. The export first checks that it isn't the map's. An import only reads.
 - A save asks to replace the file only if that's as it was last seen, and a changed map counts as saved only once it's written.
 - When the editor ends, either a last save succeeds, or a copy of a map is written or printed.
 
@@ -67,6 +95,8 @@ These hold for every map and viewpoint, in calls that return. Nothing is proved 
 - That columns and heights are true to scale. Generated maps, and a board made from 1,000 peaks, are checked against separate trigonometry.
 - Painting, and where the skyline puts names and the mark for a hidden summit. Tests read the SVG and the screen back, to see that names lead to their own summits, that dots are on the painted land, and that the right obstruction is marked. The width of a name on the signboard is an estimate, since the font is the printer's.
 - That two summits, or three on one bearing, come out clear. That the check finds leaders that touch each other, gives no warning for a clear board, and names a pair that really clash. Generated boards are read back and measured separately.
+- Reading latitudes and longitudes, placing them and showing the cursor's, and that they're the same place from any viewpoint. The places of 1,000 imported peaks are checked against separate trigonometry.
+- Reading a list, which lists are refused, and the row numbers and counts in the messages. Generated lists are compared with a plain version of the rules.
 - The keys and the rest of the forms, including that they change what's selected, that every change goes through undo, and that only `y` confirms an export.
 - That a map reads back as it was saved, and that the copy kept at exit is the latest. Saving is tried with a power cut, a full disk, two copies that save at once, and a file that's written over or removed.
 
