@@ -1,7 +1,7 @@
 # Notes
 
 ## Open questions
-- Should a list be refused if a peak that it adds has a local name that another of its rows goes by? With `Chuli,West` and a plain `Chuli`, both are added today, as the ticket's rules say. A second import changes nothing, but it's refused, since `Chuli` then fits two peaks.
+- Should a board with no roofs name a summit that only a roof hides? Today it's painted but not named or counted, as Gurja Himal is from the sample's terrace. Guests still can't see it, and rule 1 says that it's never labeled.
 
 ## Rules that must always hold
 1. A summit that's behind a ridge or a roof is never labeled as visible, on the screen or on the signboard.
@@ -14,6 +14,8 @@
 8. An import happens whole or not at all, and importing the same file again changes nothing.
 9. An import never renames or removes a peak, or takes a ridge off one.
 10. The same latitude and longitude is the same place on the map, typed or imported, from any viewpoint, until I change the anchor.
+11. Leaving the roofs out of a board never changes my map.
+12. With Roofs at `yes`, the board is exactly what it would be without that choice.
 
 ## Other rules
 - Places are in meters east and north of the map's origin, to the centimeter, out to 500 km. Heights are from -500 to 9,000 m. North is the map's, with no allowance for a magnetic compass.
@@ -46,6 +48,8 @@
 - A row that's off the map must still have a good name and height, but can share its name with another row. A height of +4 in a list is 4 m above sea level.
 - A peak counts as moved even if only its height changes. An import clears the selection.
 - A signboard is written to the working folder, and replaces a file only after `y`.
+- The export form's Roofs takes `yes`, `no`, `y` or `n`, in any case and with any spaces around it. Anything else, or a blank, is refused, and then nothing is written and the title isn't changed.
+- With Roofs at `no`, the scale and the suggested file name are the same, and a ridge is painted whatever it's called. The message ends "and no roofs", even if the map has none. A new title is still saved, and can be undone.
 - A new map's file is created at its first change. A file that can't be read is left alone, and the program exits with 1.
 - If the map can't be saved, or someone else has changed its file, the screen says so at the next save. At exit it's kept in unsaved-NUMBER.json, or printed if that fails too, and the exit code is 1. So is a map whose file was changed or removed after its last save, unless this run only looked at it.
 - Undo lasts for one run, and leaves the view on its viewpoint if that's still there.
