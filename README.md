@@ -45,6 +45,7 @@ Press `i`, and type `peaks.csv` `Enter`, or the file's path if it's in another f
 - A row goes by its visitor name, or its local name if that's blank. It belongs to the peak with exactly that as either name, or else to one on exactly its spot, height included. That peak takes the row's place and height, and keeps its names and ridges.
 - Any other row adds a peak, unless it's off the map. Peaks that aren't listed stay.
 - Nothing is imported if a row is bad or fits two peaks, if two rows go by one name or belong to one peak, or if two peaks would end up on one spot. The form says which rows to mend.
+- A list with `Chuli,West` and a plain `Chuli` adds both, and is refused the second time, since `Chuli` then fits two peaks. Giving the plain one a visitor name of its own in the list, such as `Chuli,East`, mends it. A peak that's already imported isn't renamed, and is found only by its spot until you give it that name with `e`.
 
 ## Crowded boards
 

@@ -114,6 +114,18 @@ test "a row can't fit two peaks, or put one on another" {
   owner.expect_refusal("{header}West,,28.5,83.8,6500", "row 2 would put West / Chuli and East")
 }
 
+test "a plain Chuli beside Chuli West is refused the second time, until it has a visitor name" {
+  var owner = owner_of(sample.ghorepani())
+  list = "{header}Chuli,West,28.5,83.7,6000\nChuli,,28.5,83.8,6500\n"
+  owner.import_list(list)
+  expect owner.screen.contains("Imported: 2 added, 0 moved")
+  owner.expect_refusal(list, "row 3 fits two peaks")
+
+  owner.import_list(list.replace("Chuli,,", "Chuli,East,"))
+  expect owner.screen.contains("Imported: 0 added, 0 moved, 2 unchanged")
+  expect owner.app.map.peaks[9].names.shown() == ["Chuli"]
+}
+
 test "two peaks can change places, and a ridge stays on its own" {
   var owner = with_two_chulis()
   owner.press("G28.5\r83.7\rrG28.45\r83.65\r 4000\r\rSpur\r")
