@@ -30,7 +30,7 @@ pub fn Band.color(self) -> Rgb {
 data Hit { cause: Cause, distance: F64, up: F64, falls_to_right: Bool, is_alpine: Bool }
 
 // Returns what shows at `fraction` of the way across the view, from the bottom up.
-pub fn strip(map: Survey, view: Panorama, fraction: F64) -> List<Band> {
+pub fn strip(map: Survey, view: Panorama, fraction: F64, shows_roofs: Bool = true) -> List<Band> {
   arc = view.viewpoint.arc
   snow_up = F64(snow_line - view.viewpoint.spot.height)
   bearing = F64(arc.left()) + fraction * F64(arc.width)
@@ -40,6 +40,8 @@ pub fn strip(map: Survey, view: Panorama, fraction: F64) -> List<Band> {
     if top <= covered { continue }
 
     band = Band { cause: hit.cause, surface: surface(map, hit), is_sunny: hit.falls_to_right, top }
+    if band.surface is :roof and not shows_roofs { continue }
+
     snow_from = (snow_up + raggedness(bearing)).atan2(hit.distance).to_degrees()
     if band.surface is :roof or top <= snow_from {
       bands.push(band)

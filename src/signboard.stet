@@ -64,8 +64,9 @@ pub data Clash { left: Names, right: Names }
 // `clash` is none if the board is clear.
 pub data Board { svg: Text, clash: Clash? }
 
-// The board grows wider to hold every name in full.
-pub fn Board.new(map: Survey, view: Panorama) -> Board {
+// The board grows wider to hold every name in full. A roof that's left out of the picture still
+// hides its summits from guests, so they aren't named.
+pub fn Board.new(map: Survey, view: Panorama, shows_roofs: Bool = true) -> Board {
   subtitle = "{view.viewpoint.name} · {measures.meters(view.viewpoint.spot.height)} m"
   labels_width = (view.labels.size + 1) * label_pitch(view)
   heading_width = max(text_width(map.title, title_size), text_width(subtitle, subtitle_size))
@@ -79,7 +80,7 @@ pub fn Board.new(map: Survey, view: Panorama) -> Board {
     <text x="{width / 2}" y="98" font-size="{title_size}" font-weight="bold" fill="#7a2e1d">{map.title}</text>
     <text x="{width / 2}" y="142" font-size="{subtitle_size}">{subtitle}</text>
     <rect x="{margin}" y="{picture.top}" width="{picture.width}" height="{picture.height}" fill="#8fbfe6"/>
-    {land(map, view, picture)}{compass_scale(view, picture)}{labels.map(label_group)}</svg>
+    {land(map, view, picture, shows_roofs)}{compass_scale(view, picture)}{labels.map(label_group)}</svg>
 
     """
   Board { svg: board.xml(), clash: clash_among(labels) }
@@ -252,11 +253,11 @@ fn compass_scale(view: Panorama, picture: Picture) -> List<Html> {
 // A run of strips in which the same band shows. It has a top and a bottom for each.
 data Patch { band: Band, left: Int, edges: List<(F64, F64)> = [] }
 
-fn land(map: Survey, view: Panorama, picture: Picture) -> List<Html> {
+fn land(map: Survey, view: Panorama, picture: Picture, shows_roofs: Bool) -> List<Html> {
   var shapes = List<Html>(), open = List<Patch>()
   for x in 0..picture.width {
     var continued = List<Patch>(), bottom = F64(picture.bottom())
-    for band in scenery.strip(map, view, (F64(x) + 0.5) / F64(picture.width)) {
+    for band in scenery.strip(map, view, (F64(x) + 0.5) / F64(picture.width), shows_roofs) {
       top = picture.y(band.top)
       if top == bottom { continue }
 

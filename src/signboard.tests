@@ -1,14 +1,14 @@
 import random
 import ./compass { Arc }
 import ./helpers {
-  add_named_peak, add_peak, at, bearing_of, elevation_of, is_in_column, lodge_with, scattered,
-  spot_at, survey_of,
+  add_line, add_named_peak, add_peak, at, bearing_of, elevation_of, is_in_column, lodge_with,
+  scattered, spot_at, survey_of,
 }
 import ./sample
 import ./survey { Names }
 
-fn board(map: Survey, viewpoint: Size = 0) -> Text {
-  Board.new(map, Panorama.new(map, map.viewpoints[viewpoint])).svg
+fn board(map: Survey, viewpoint: Size = 0, shows_roofs: Bool = true) -> Text {
+  Board.new(map, Panorama.new(map, map.viewpoints[viewpoint]), shows_roofs).svg
 }
 
 // The lines of each summit's label, joined by bars.
@@ -325,4 +325,36 @@ test "a board is called crowded just when ink touches, and the pair that's named
     expect captions(made.svg).size == view.labels.size and not has_merged_leaders(made.svg)
     expect if made.clash is some(clash) { touching.has(clash) } else { touching.is_empty() }
   }
+}
+
+fn all_but_land(source: Str) -> List<Str> {
+  source.lines().filter(line => not line.starts_with("<polygon "))
+}
+
+test "without roofs, the land is that of a map with none, and the rest of the board stays" (
+  seed: u64,
+  arc: Arc,
+) {
+  var map = scattered(seed, arc)
+  ends = [-4.0, 4.0].map(turn => spot_at(F64(arc.facing) + turn, 6.0, 30.0))
+  map.apply(add_line(:roof, "Straight ahead", ends))
+  (usual, roofless) = (board(map), board(map, shows_roofs: false))
+  expect roofless != usual and all_but_land(roofless) == all_but_land(usual)
+
+  while map.lines.find_where(line => line.kind is :roof) is some(i) { map.apply(:remove_line(i)) }
+  expect elements(roofless, "polygon") == elements(board(map), "polygon")
+}
+
+test "a summit behind a roof isn't named, even if the roof is left out" {
+  roofless = board(sample.ghorepani(), shows_roofs: false)
+  expect captions(roofless).size == 6 and not roofless.contains("Gurja")
+}
+
+test "a roof right overhead is left out too, and still hides every name" {
+  open_air = survey_of([add_peak("A", at(0, 9000, 5000))])
+  var map = copy open_air
+  map.apply(add_line(:roof, "Porch", [at(-3, -7, 2003), at(6, 14, 2003)]))
+  roofless = board(map, shows_roofs: false)
+  expect elements(roofless, "polygon") == elements(board(open_air), "polygon")
+  expect captions(roofless) == []
 }
