@@ -8,7 +8,7 @@ import ./signboard { Board }
 pub type Stage = requested | waiting | confirmed
 
 // `stem` is the file's name without ".svg".
-pub data Export { stem: Text, stage: Stage = :requested }
+pub data Export { stem: Text, shows_roofs: Bool, stage: Stage = :requested }
 
 data IsTheMap {}
 
@@ -21,7 +21,7 @@ pub fn carry_out(edit app: App, map_path: Path) {
   if app.export?.stage is none | some(:waiting) { return }
 
   export = app.export.take() else return
-  board = Board.new(app.map, app.panorama())
+  board = Board.new(app.map, app.panorama(), export.shows_roofs)
   write(board, export, map_path) catch e {
     match e {
       io.Error(problem) if problem.reason is :exists => app.export = Export {
@@ -36,7 +36,8 @@ pub fn carry_out(edit app: App, map_path: Path) {
   }
 
   summits = app.panorama().labels.size.with_noun("summit", "summits")
-  app.say("Wrote {export.stem}.svg, with {summits}.")
+  roofs = if export.shows_roofs { "" } else { " and no roofs" }
+  app.say("Wrote {export.stem}.svg, with {summits}{roofs}.")
   app.clash = board.clash
 }
 

@@ -1,7 +1,11 @@
+import codec
+import sha256 { sha256 }
 import system { FakeDisk }
-import ./driver { Driver, after, clear_field }
-import ./helpers { add_named_peak, add_peak, at, lodge_with }
+import ./driver { Driver, after, clear_field, escape }
+import ./helpers { add_line, add_named_peak, add_peak, at, lodge_with }
+import ./sample
 import ./survey
+import ./svg_reader { all_but_land, color_at_foot }
 
 with Fs, Disk, FileInfo, FileControl = FakeDisk.new()
 
@@ -107,4 +111,126 @@ test "long names are shortened to fit, and the warning stays" {
   expect warning.starts_with("It's crowded at Near") and warning.contains(" / Najik and Far")
   expect warning.ends_with(".")
   expect warning.contains("…") == (columns == 80 and near.size + far.size > 50)
+}
+
+// From a meter higher, Gurja Himal shows over the kitchen roof.
+fn raised_sample() -> Driver {
+  var owner = Driver.new(sample.ghorepani(), (80, 24))
+  owner.press("w]\r")
+  owner
+}
+
+fn with_roofs(answer: Str) -> Text { "x\t\t{clear_field}{answer}\r" }
+
+// Returns the board and removes its file, so that the next export isn't asked about.
+fn Driver.take_board(edit self, roofs: Str) -> Text {
+  @export(with_roofs(roofs))
+  source = io.read_text("board-terrace.svg")
+  io.remove("board-terrace.svg")
+  source
+}
+
+fn has_roof_color(source: Str) -> Bool { source.contains("#ba8448") or source.contains("#96662c") }
+
+test "Roofs starts at yes, and Enter writes the board that it did before there was a choice" {
+  var owner = raised_sample()
+  owner.press("x")
+  rows = ["Export the signboard", "board-terrace.svg", "Roofs         yes ", "Esc cancel"]
+  expect rows.all(row => owner.screen.contains(row))
+  owner.export("\r")
+  expect owner.message() == ["Wrote board-terrace.svg, with 7 summits."]
+
+  source = io.read_text("board-terrace.svg")
+  expect has_roof_color(source)
+  expect codec.hex(sha256(source))
+    == "3c979fba2068a6bfed4aaa7db4db1379604d5a0cab08df8f974ae40552d22255"
+}
+
+test "with no, the hills show where the roof was, and the rest of the board stays" {
+  var owner = raised_sample()
+  usual = owner.take_board("yes")
+  roofless = owner.take_board("no")
+  expect owner.message() == ["Wrote board-terrace.svg, with 7 summits and no roofs."]
+  expect not has_roof_color(roofless) and all_but_land(roofless) == all_but_land(usual)
+
+  // This column is at 300°, where the Myagdi hills are the nearest land.
+  expect color_at_foot(usual, 117) == "#96662c" and color_at_foot(roofless, 117) == "#60828a"
+}
+
+test "yes and no can be a letter, in any case, with spaces around" {
+  (typed, meant) =
+    each(("N", "no"), ("n", "no"), (" No ", "no"), ("Y", "yes"), ("y", "yes"), (" yES ", "yes"))
+  var owner = raised_sample()
+  board = owner.take_board(typed)
+  expect board == owner.take_board(meant)
+}
+
+test "the choice is for one export, and leaves the screen and undo as they were" {
+  var owner = raised_sample()
+  owner.export(with_roofs("no"))
+  owner.press("x")
+  expect owner.screen.contains("Roofs         yes ")
+  owner.press(escape)
+  expect owner.screen == raised_sample().screen and owner.app.map == raised_sample().app.map
+  owner.press("u")
+  expect owner.screen.contains("From Terrace, 2,874 m") and owner.app.map == sample.ghorepani()
+}
+
+test "y replaces a file with the board that was chosen" {
+  var owner = raised_sample()
+  usual = owner.take_board("yes")
+  roofless = owner.take_board("no")
+  owner.export("x\r")
+  for (roofs, answer, board) in [("no", "n", usual), ("no", "y", roofless), ("yes", "y", usual)] {
+    owner.export(with_roofs(roofs))
+    expect owner.screen.contains("Replace board-terrace.svg?")
+    owner.export(answer)
+    expect io.read_text("board-terrace.svg") == board
+    expect owner.screen.contains("and no roofs.") == (board == roofless)
+  }
+}
+
+test "any other answer is refused, with nothing written and the title unchanged" {
+  var owner = raised_sample()
+  typed = each("maybe", "", "  ", "ye", "nope", "n o")
+  owner.export("x{clear_field}Our View\t\t{clear_field}{typed}\r")
+  rows = ["Export the signboard", "Our View", "type yes or no.", "Esc cancel"]
+  expect rows.all(row => owner.screen.contains(row))
+  owner.export(escape)
+  expect io.list_names(".").is_empty() and owner.app.map.title == "Ghorepani Mountain View"
+}
+
+// The terrace is at 3,000 m, and the first two lines are the roofs.
+fn farmyard() -> survey.Survey {
+  lodge_with([
+    :set_viewpoint(0, survey.Viewpoint { name: "Terrace", spot: at(0, 0, 3000) }),
+    add_named_peak("Chuli", "Chuli", at(0, 20_000, 7000)),
+    add_line(:roof, "Shed", [at(-5, 20, 3004), at(5, 20, 3004)]),
+    add_line(:roof, "Barn", [at(15, 20, 3005), at(25, 20, 3005)]),
+    add_line(:ridge, "Roof of the World", [at(-9000, 10_000, 4000), at(-5000, 10_000, 4200)]),
+  ])
+}
+
+test "every roof is left out, and a ridge stays whatever it's called" {
+  var owner = Driver.new(farmyard())
+  usual = owner.take_board("yes")
+  roofless = owner.take_board("no")
+  expect owner.message() == ["Wrote board-terrace.svg, with 1 summit and no roofs."]
+  expect not has_roof_color(roofless)
+
+  // Chuli is behind the shed, and there's only sky behind the barn.
+  expect color_at_foot(usual, 850) == "#96662c" and color_at_foot(roofless, 850) == "#7e8aa6"
+  expect color_at_foot(usual, 1460) == "#96662c" and color_at_foot(roofless, 1460) is none
+
+  [ridge] = usual.lines().filter(line => line.contains("#4e7c5c")) else panic("there's one hill")
+  expect roofless.contains(ridge)
+}
+
+test "a map with no roofs has one board, which is the one with its roofs left out" {
+  var owner = Driver.new(farmyard())
+  roofless = owner.take_board("no")
+  owner.app.change([:remove_line(1), :remove_line(0)])
+  expect owner.take_board("yes") == roofless
+  expect owner.take_board("no") == roofless
+  expect owner.message() == ["Wrote board-terrace.svg, with 1 summit and no roofs."]
 }

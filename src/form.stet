@@ -19,6 +19,7 @@ pub table Field | label: Str {
   longitude     | "Longitude"
   title         | "Title"
   file          | "File name"
+  roofs         | "Roofs"
 }
 
 pub data Mistake { field: Field, message: Text }
@@ -75,6 +76,14 @@ fn Form.name_if_any(self, field: Field) -> Name? {
   typed = @typed(field)
   if looks_blank(typed) { return none }
   Name.of(copy typed) else fail Mistake { field, message: "can't have control characters" }
+}
+
+pub fn Form.is_yes(self, field: Field) -> Bool {
+  match @typed(field).lower_ascii() {
+    "yes" | "y" => true
+    "no" | "n" => false
+    else => fail Mistake { field, message: "needs you to type yes or no" }
+  }
 }
 
 // The result and the limits are in hundredths, which are centimeters for a length.

@@ -3,6 +3,7 @@ import sockets { FakeSignals }
 import system { FakeDisk, FakeEnv, FakeLog, FakeStdin, FakeStdout }
 import tasks
 import unix { FakeTerminal }
+import ./driver
 
 with Env = FakeEnv.new(),
   Fs, Disk, FileInfo, FileControl = FakeDisk.new(),
@@ -166,6 +167,15 @@ test "a change is on the disk within a second" {
   Stdin.after(1s, ".")
   Stdin.after(9s, "q")
   run_while(0, 2s, () => { expect saved_facing() == 10 })
+}
+
+test "leaving the roofs out doesn't change the map's file" {
+  Stdin.after(1s, "w]\r")
+  Stdin.after(3s, "x\t\t\x15no\r")
+  Stdin.after(5s, "q")
+  run_as_written()
+  expect main() == 0 and not io.read_text("board-terrace.svg").contains("#96662c")
+  expect io.read_text("lodge.json") == storage.to_json(driver.after("w]\r").app.map)
 }
 
 test "the warning goes once the disk has room again" {

@@ -47,6 +47,7 @@ fn form_for(app: App, purpose: Purpose) -> Form {
       entries: [
         (:title, app.map.title),
         (:file, "{exporting.suggested_stem(app.viewpoint().name)}.svg"),
+        (:roofs, "yes"),
       ],
     }
     :import_list => Form { title: "Import a list of peaks", entries: [(:file, "")] }
@@ -112,7 +113,11 @@ pub fn answer(edit app: App, question: Question) {
       app.select(item)
     }
     :export => {
-      export = Export { stem: filled.name(:file).trim_suffix(".svg") }
+      export = Export {
+        stem: filled.name(:file).trim_suffix(".svg"),
+        shows_roofs: filled.is_yes(:roofs),
+      }
+
       app.change([:set_title(filled.name(:title))])
       app.export = export
     }

@@ -6,6 +6,7 @@ import ./helpers {
 }
 import ./sample
 import ./survey { Names }
+import ./svg_reader { all_but_land, attribute, content, elements, number, points_of, sky }
 
 fn board(map: Survey, viewpoint: Size = 0, shows_roofs: Bool = true) -> Text {
   Board.new(map, Panorama.new(map, map.viewpoints[viewpoint]), shows_roofs).svg
@@ -48,31 +49,6 @@ test "a board holds any number of summits" {
   map = survey_of(List.filled_by(count, i => add_peak("{i}", at(i - 20, 9000, 5000))))
   expect captions(board(map)) == List.filled_by(count, i => "{i} Himal | Mount {i} | 5,000 m")
 }
-
-// Each element is on a line of its own.
-fn elements(source: Str, tag: Str) -> List<Str> {
-  source.lines().filter(line => line.starts_with("<{tag} "))
-}
-
-fn attribute(element: Str, name: Str) -> Text {
-  rest = element.cut_text(" {name}=\"").1 else panic("{element} has no {name}")
-  rest.cut('"').0
-}
-
-fn number(element: Str, name: Str) -> Int {
-  attribute(element, name).to_int() else panic("{name} isn't a number")
-}
-
-fn content(element: Str) -> Text { (element.cut('>').1 else panic("a tag ends")).cut('<').0 }
-
-fn points_of(element: Str) -> List<(F64, F64)> {
-  attribute(element, "points").words().map(pair => {
-    [x, y] = pair.split(',').filter_map(part => part.to_float()) else panic("{pair} isn't a point")
-    (x, y)
-  })
-}
-
-fn sky(source: Str) -> Text { elements(source, "rect")[1] }
 
 test "names run from left to right, and each one's leader ends on its own summit" (
   seed: u64,
@@ -325,10 +301,6 @@ test "a board is called crowded just when ink touches, and the pair that's named
     expect captions(made.svg).size == view.labels.size and not has_merged_leaders(made.svg)
     expect if made.clash is some(clash) { touching.has(clash) } else { touching.is_empty() }
   }
-}
-
-fn all_but_land(source: Str) -> List<Str> {
-  source.lines().filter(line => not line.starts_with("<polygon "))
 }
 
 test "without roofs, the land is that of a map with none, and the rest of the board stays" (
