@@ -8,6 +8,7 @@ from typist import type_into_program
 EYE = 3001.6
 EARTH_RADIUS = 6_371_000 * 7 / 6
 SVG = "{http://www.w3.org/2000/svg}"
+ROOF_COLORS = {"#ba8448", "#96662c"}
 rng = random.Random(1)
 
 
@@ -84,3 +85,36 @@ assert all(a < b for a, b in zip(centers, centers[1:]))
 for label, (turn, i) in zip(labels, visible):
     column = int(label.find(f"{SVG}circle").get("cx")) - int(sky.get("x"))
     assert column == math.floor(turn / 340 * int(sky.get("width"))), f"Peak <{i}>"
+
+# With 200 roofs added and then left out, the land keeps its place, and what they hide isn't named.
+roofs = [
+    [somewhere(start + i, 300, 400, 3005, 3060) for i in range(2)]
+    for start in (rng.uniform(0, 360) for _ in range(200))
+]
+with open("large.json", encoding="utf-8") as file:
+    village = json.load(file)
+village["lines"] += [{"kind": "roof", "name": "R", "points": list(map(saved, roof))} for roof in roofs]
+with open("village.json", "w") as file:
+    json.dump(village, file)
+
+type_into_program("village.json", b"x\ryx\t\x15roofless\t\x15no\rq")
+with open("village.json") as file:
+    assert file.read() == json.dumps(village)
+
+
+def crests(svg):
+    """Returns the color and place of each point along the top of a painted shape."""
+    shapes = [(shape.get("fill"), shape.get("points").split()) for shape in svg.findall(f"{SVG}polygon")]
+    return {(color, point) for color, points in shapes for point in points[: len(points) // 2 - 1]}
+
+
+usual, roofless = xml.parse("board-top.svg"), xml.parse("roofless.svg")
+assert {color for color, _ in crests(usual) - crests(roofless)} == ROOF_COLORS
+assert not any(color in ROOF_COLORS for color, _ in crests(roofless))
+named = [
+    f"हिमाल {i}"
+    for turn, i in visible
+    if turn <= 340 and not any(ridge_hides(polar(a), polar(b), summits[i]) for a, b in roofs)
+]
+assert 0 < len(named) < len(expected), "the roofs should hide some of the peaks"
+assert [label.find(f"{SVG}text").text for label in roofless.findall(f"{SVG}g")] == named
