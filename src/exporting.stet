@@ -18,6 +18,9 @@ pub fn suggested_stem(viewpoint: Str) -> Text {
 
 // Does the export that the user has asked for, if there is one.
 pub fn carry_out(edit app: App, map_path: Path) {
+  // **Writing a board never changes the map,** and leaves nothing to undo.
+  claim app.map == old app.map and app.past == old app.past and app.future == old app.future
+
   if app.export?.stage is none | some(:waiting) { return }
 
   export = app.export.take() else return

@@ -112,15 +112,7 @@ pub fn answer(edit app: App, question: Question) {
       app.change(revisions(app, item, filled))
       app.select(item)
     }
-    :export => {
-      export = Export {
-        stem: filled.name(:file).trim_suffix(".svg"),
-        shows_roofs: filled.is_yes(:roofs),
-      }
-
-      app.change([:set_title(filled.name(:title))])
-      app.export = export
-    }
+    :export => request_export(edit app, filled)
     :import_list => {
       app.file_to_import = filled.name(:file)
       return  // The form stays open until the file has been accepted.
@@ -134,6 +126,24 @@ pub fn answer(edit app: App, question: Question) {
   }
 
   app.question = none
+}
+
+fn request_export(edit app: App, filled: Form) {
+  claim if fails { app.map == old app.map and app.export == old app.export }
+
+  // **Leaving the roofs out never changes the map.** Only a new title does.
+  claim app.map.lines == old app.map.lines
+  claim if app.map.title == old app.map.title {
+    app.map == old app.map and app.past == old app.past
+  }
+
+  export = Export {
+    stem: filled.name(:file).trim_suffix(".svg"),
+    shows_roofs: filled.is_yes(:roofs),
+  }
+
+  app.change([:set_title(filled.name(:title))])
+  app.export = export
 }
 
 fn revisions(app: App, item: Item, filled: Form) -> List<survey.Change> {

@@ -31,6 +31,12 @@ data Hit { cause: Cause, distance: F64, up: F64, falls_to_right: Bool, is_alpine
 
 // Returns what shows at `fraction` of the way across the view, from the bottom up.
 pub fn strip(map: Survey, view: Panorama, fraction: F64, shows_roofs: Bool = true) -> List<Band> {
+  claim if not shows_roofs {
+    every band in result {
+      band.surface is not :roof and not (band.cause is :line(i) and map.lines.get(i)?.kind == :roof)
+    }
+  }
+
   arc = view.viewpoint.arc
   snow_up = F64(snow_line - view.viewpoint.spot.height)
   bearing = F64(arc.left()) + fraction * F64(arc.width)
