@@ -47,6 +47,12 @@ Press `i`, and type `peaks.csv` `Enter`, or the file's path if it's in another f
 - Nothing is imported if a row is bad or fits two peaks, if two rows go by one name or belong to one peak, or if two peaks would end up on one spot. The form says which rows to mend.
 - A list with `Chuli,West` and a plain `Chuli` adds both, and is refused the second time, since `Chuli` then fits two peaks. Giving the plain one a visitor name of its own in the list, such as `Chuli,East`, mends it. A peak that's already imported isn't renamed, and is found only by its spot until you give it that name with `e`.
 
+## A board without roofs
+
+For a picture with only land and sky, set Roofs to `no` in the export form: press `x`, `Tab` twice, `Ctrl-U`, and type `no` `Enter`. That's for the one export, and the map and the terminal's skyline keep their roofs. The suggested file name is the same, so change it to keep both boards.
+
+A summit that a roof hides is then painted, but still isn't named, since guests can't see it.
+
 ## Crowded boards
 
 A board is clear if no leader touches another summit's dot or leader, and no two dots touch. Two summits with no others close by always come out clear, anywhere in the view, if a dot would fit between their dots. So do three like that on one bearing. A dot is 8 units across, in a picture that's at least 1,600 wide, so in a 120° view it's enough for two summits to be 1.3° apart in bearing.
@@ -85,6 +91,11 @@ These hold for every map and viewpoint, in calls that return. Nothing is proved 
 - If an import changes the map, the earlier map is the next one for undo.
 - If the same rows are accepted again straight afterward, they move nothing and add nothing.
 
+**Exports.**
+- When roofs are left out, no strip of color that's handed to the painting code comes from a roof. Passing the form's choice on to there is only tested.
+- An export never changes a ridge or a roof on the map. Unless it changes the title, it changes nothing on the map and leaves nothing to undo.
+- If the form is refused, the map stays as it was and no export is asked for.
+
 **Files.** These rely on what Stet's library says of its file calls.
 - Only saving the map and a confirmed export can replace a file. The export first checks that it isn't the map's. An import only reads.
 - A save asks to replace the file only if that's as it was last seen, and a changed map counts as saved only once it's written.
@@ -96,6 +107,7 @@ These hold for every map and viewpoint, in calls that return. Nothing is proved 
 - That columns and heights are true to scale. Generated maps, and a board made from 1,000 peaks, are checked against separate trigonometry.
 - Painting, and where the skyline puts names and the mark for a hidden summit. Tests read the SVG and the screen back, to see that names lead to their own summits, that dots are on the painted land, and that the right obstruction is marked. The width of a name on the signboard is an estimate, since the font is the printer's.
 - That two summits, or three on one bearing, come out clear. That the check finds leaders that touch each other, gives no warning for a clear board, and names a pair that really clash. Generated boards are read back and measured separately.
+- Reading yes or no in Roofs, and that `yes` writes the usual board. That `no` shows what's behind each roof and changes nothing else on the board. Generated boards are compared with those of the same map with its roofs removed.
 - Reading latitudes and longitudes, placing them and showing the cursor's, and that they're the same place from any viewpoint. The places of 1,000 imported peaks are checked against separate trigonometry.
 - Reading a list, which lists are refused, and the row numbers and counts in the messages. Generated lists are compared with a plain version of the rules.
 - The keys and the rest of the forms, including that they change what's selected, that every change goes through undo, and that only `y` confirms an export.
