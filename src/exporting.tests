@@ -5,7 +5,7 @@ import ./driver { Driver, after, clear_field, escape }
 import ./helpers { add_line, add_named_peak, add_peak, at, lodge_with }
 import ./sample
 import ./survey
-import ./svg_reader { all_but_land, color_at_foot }
+import ./svg_reader { all_but_land, color_at_foot, has_roof_color }
 
 with Fs, Disk, FileInfo, FileControl = FakeDisk.new()
 
@@ -129,8 +129,6 @@ fn Driver.take_board(edit self, roofs: Str) -> Text {
   io.remove("board-terrace.svg")
   source
 }
-
-fn has_roof_color(source: Str) -> Bool { source.contains("#ba8448") or source.contains("#96662c") }
 
 test "Roofs starts at yes, and Enter writes the board that it did before there was a choice" {
   var owner = raised_sample()

@@ -6,7 +6,9 @@ import ./helpers {
 }
 import ./sample
 import ./survey { Names }
-import ./svg_reader { all_but_land, attribute, content, elements, number, points_of, sky }
+import ./svg_reader {
+  all_but_land, attribute, content, elements, has_roof_color, number, points_of, sky,
+}
 
 fn board(map: Survey, viewpoint: Size = 0, shows_roofs: Bool = true) -> Text {
   Board.new(map, Panorama.new(map, map.viewpoints[viewpoint]), shows_roofs).svg
@@ -311,10 +313,18 @@ test "without roofs, the land is that of a map with none, and the rest of the bo
   ends = [-4.0, 4.0].map(turn => spot_at(F64(arc.facing) + turn, 6.0, 30.0))
   map.apply(add_line(:roof, "Straight ahead", ends))
   (usual, roofless) = (board(map), board(map, shows_roofs: false))
-  expect roofless != usual and all_but_land(roofless) == all_but_land(usual)
+  expect (roofless != usual) == has_roof_color(usual)
+  expect all_but_land(roofless) == all_but_land(usual)
 
   while map.lines.find_where(line => line.kind is :roof) is some(i) { map.apply(:remove_line(i)) }
   expect elements(roofless, "polygon") == elements(board(map), "polygon")
+}
+
+test "a roof that's wholly behind a ridge makes no difference" {
+  // This map has a ridge a few meters north of the terrace.
+  var map = scattered(120, Arc { facing: 0, width: 10 })
+  map.apply(add_line(:roof, "Straight ahead", [-4.0, 4.0].map(turn => spot_at(turn, 6.0, 30.0))))
+  expect board(map, shows_roofs: false) == board(map)
 }
 
 test "a summit behind a roof isn't named, even if the roof is left out" {

@@ -35,3 +35,7 @@ pub fn color_at_foot(source: Str, x: Int) -> Text? {
   shapes = elements(source, "polygon")
   attribute(try shapes.first_where(shape => points_of(shape).has(foot)), "fill")
 }
+
+pub fn has_roof_color(source: Str) -> Bool {
+  source.contains("#ba8448") or source.contains("#96662c")
+}
