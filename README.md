@@ -61,49 +61,56 @@ A tighter crowd may not come out clear. The board is still written, with every n
 
 ## What's proved
 
-These hold for every map and viewpoint, in calls that return. Nothing is proved about panics.
+These hold for every map and viewpoint. It isn't proved that the program never crashes or hangs.
 
-**Which summits are labeled.** The screen and the signboard take their labels from one list.
-- A summit isn't labeled if any point of a drawn ridge or roof, or of a peak's own bulk, is in its line of sight. That allows for eye height and the Earth's curve, and takes a ridge to run straight between its points.
-- Every summit in the view that nothing hides is labeled once, unless the viewpoint is right on it. Only a summit in the view is called hidden. What's blamed for that is on the map, and is really in the way.
-- Labels are in exact order of bearing from the left edge of the view, across north too, with the nearer first on one bearing. Each has the names and the position of one peak.
+The proofs cover the rules, and not the steps before and after them. Turning keys into changes, reading files, and painting the screen and the board are only tested.
 
-**Where they go.** These proofs end at the positions that are handed to the painting code.
-- Each pin on the screen and each leader on the signboard has its own summit's position, and a later bearing is never to the left of an earlier one.
+**Which summits are labeled,** on the screen and the signboard alike.
+- A summit isn't labeled if a drawn ridge, a roof or another peak is in its line of sight. That allows for eye height and the Earth's curve, and takes a ridge to run straight between its points. The shape that's given to a peak is only tested.
+- Every summit in the view that nothing hides is labeled once, unless the viewpoint is right on it.
+- Only a summit in the view is called hidden. What's said to hide it is on the map, and is really in the way.
+- Labels are in exact order of bearing from the left edge of the view, even across north. On one bearing, the nearer comes first.
+- Each label has the names and the position of one peak.
+
+**Where the labels go.** A pin marks a summit on the screen. On the signboard, a leader is the line from a name down to its summit's dot.
+- Each pin and each dot is placed at its own summit, and a later bearing is never to the left of an earlier one.
 - A visible summit has the same number on its pin and in the list, however that's scrolled.
-- The signboard's names run from left to right. Going by their estimated widths, they fit on the board and don't overlap. Each leader starts under its own label and ends on its own dot, and they enter the picture apart and in the same order.
-- Each export is checked, and the check passes only if no part of any leader touches another summit's dot, and no two dots touch. Showing the warning when it doesn't pass is only tested.
+- The signboard's names run from left to right. Going by their estimated widths, they fit on the board and don't overlap.
+- Each leader starts under its own name and ends on its own dot. Leaders enter the picture apart, in the order of their names.
+- If a board passes the check for crowding, no leader touches another summit's dot, and no two dots touch. That every export runs this check, and warns if it fails, is only tested.
 
-**Names.**
-- A peak's form is refused for having no name just when both are blank. If its names are accepted, they're the one or two that were typed.
-- The names that a summit is shown by have each of its names once, and leave out only one that's blank. Writing them on the screen and the board is only tested.
+**Names.** What counts as a blank name is only tested.
+- A peak's form is refused for having no name when both are blank, and only then. The names that it accepts are the one or two that were typed.
+- A summit's label has each of its names once, and leaves out only a blank one.
 
-**Changes to the map.** These begin once a key has been turned into a change.
-- Each change does just what it says to the peaks, lines, viewpoints, title and anchor, and only renaming a peak alters its names.
-- A change is refused only if it would put two peaks on one spot, pull a line's corner off a peak, leave a line with one point or remove the last viewpoint. The map then stays as it was.
-- No change puts two peaks on one spot. A ridge stays on its peak until the peak, the ridge or that point is removed, and removing a peak leaves its ridges.
-- Making a change keeps the earlier map for undo, and neither undo nor redo loses one.
+**Changes to the map.**
+- Adding, moving, renaming or removing something changes nothing else, except that lines follow a peak or a corner that's moved. Only renaming a peak alters its names. That the editor then keeps the changed map is only tested.
+- The map refuses a change only if it would put two peaks on one spot, pull a line's corner off a peak, leave a line with one point or remove the last viewpoint. The map then stays as it was.
+- No change puts two peaks on one spot.
+- A ridge stays on its peak until the peak, the ridge or that point is removed. Removing a peak leaves its ridges.
+- Each change can be undone, and then redone. A new change, even turning the view, drops what was waiting for redo.
 - When a removal, an undo or a redo changes the number of viewpoints, the view stays on the same one, unless that one went.
 
-**Imports.** These begin once a file's rows have been read and placed. The rows make a plan, and one change to the map carries it out. Handing the plan to that change is only tested.
-- If a list is accepted, its plan gives each row's peak the row's spot, adds each row that has no peak, and moves or adds nothing else.
-- The change is made whole or not at all. It renames and removes no peak, and every ridge follows its own peak, even when two change places.
-- If an import changes the map, the earlier map is the next one for undo.
-- If the same rows are accepted again straight afterward, they move nothing and add nothing.
+**Imports.** A list's rows are first turned into a plan, and then the plan changes the map. Passing it from the one step to the other is only tested.
+- An accepted list's plan gives each listed peak its row's place and height, and adds a peak for each row that has none. It moves and adds no other peak.
+- The map changes whole or not at all. No peak is renamed or removed, and every ridge follows its own peak, even when two change places.
+- If an import changes the map, one undo brings back the earlier map.
+- Importing the same rows again straight afterward moves nothing and adds nothing, though they may be refused.
 
 **Exports.**
-- When roofs are left out, no strip of color that's handed to the painting code comes from a roof. Passing the form's choice on to there is only tested.
+- When roofs are left out, no part of the picture comes from a roof. Passing the form's choice on to the picture is only tested.
 - An export never changes a ridge or a roof on the map. Unless it changes the title, it changes nothing on the map and leaves nothing to undo.
-- If the form is refused, the map stays as it was and no export is asked for.
+- If the form is refused, the map stays as it was and no export starts. Once the form is accepted, a new title stays even if the board isn't written.
 
 **Files.** These rely on what Stet's library says of its file calls.
-- Only saving the map and a confirmed export can replace a file. The export first checks that it isn't the map's. An import only reads.
-- A save asks to replace the file only if that's as it was last seen, and a changed map counts as saved only once it's written.
-- When the editor ends, either a last save succeeds, or a copy of a map is written or printed.
+- Only saving the map and a confirmed export can replace a file. An export first checks that the file isn't the map's. An import only reads.
+- A save replaces the map's file only if that still holds what the program remembers. Remembering the right contents, so that someone else's work is never written over, is only tested.
+- A changed map counts as saved only once it's written.
+- When the editor closes, the map is saved, or else a copy is written or printed. That the copy is the latest is only tested.
 
 ## What's only tested
 
-- The shape of a peak's own bulk and that it never hides its own summit, where the view's edges are, and that the nearest obstruction is the one blamed.
+- That a peak never hides its own summit, where the view's edges are, and that the nearest obstruction is the one blamed.
 - That columns and heights are true to scale. Generated maps, and a board made from 1,000 peaks, are checked against separate trigonometry.
 - Painting, and where the skyline puts names and the mark for a hidden summit. Tests read the SVG and the screen back, to see that names lead to their own summits, that dots are on the painted land, and that the right obstruction is marked. The width of a name on the signboard is an estimate, since the font is the printer's.
 - That two summits, or three on one bearing, come out clear. That the check finds leaders that touch each other, gives no warning for a clear board, and names a pair that really clash. Generated boards are read back and measured separately.
@@ -111,7 +118,7 @@ These hold for every map and viewpoint, in calls that return. Nothing is proved 
 - Reading latitudes and longitudes, placing them and showing the cursor's, and that they're the same place from any viewpoint. The places of 1,000 imported peaks are checked against separate trigonometry.
 - Reading a list, which lists are refused, and the row numbers and counts in the messages. Generated lists are compared with a plain version of the rules.
 - The keys and the rest of the forms, including that they change what's selected, that every change goes through undo, and that only `y` confirms an export.
-- That a map reads back as it was saved, and that the copy kept at exit is the latest. Saving is tried with a power cut, a full disk, two copies that save at once, and a file that's written over or removed.
+- That a map reads back as it was saved. Saving is tried with a power cut, a full disk, two copies that save at once, and a file that's written over or removed.
 
 ## What's checked as it runs
 
