@@ -39,3 +39,42 @@ All of it was on the built program, in a terminal.
 - 300 random sessions of 150 actions, with extreme places, odd scripts and resizing. None panicked or hung, and each map opened again.
 
 I checked boards by their coordinates, and didn't see one rendered or printed.
+
+## 2027-01-08, a second look, at db2993c
+
+One more small bug, in the picture. The bug above, with an unquoted 8,167, is still there.
+
+### Bug: a far snow peak is painted as a green hill
+
+Start with `--empty`, and put the terrace at 2,175 m. Anchor it with `a` at 27.715, 85.521, which is Nagarkot. Import this, press `>`, and export.
+
+    local,visitor,latitude,longitude,height
+    ,Dhaulagiri,28.695,83.4875,8167
+    ,Dorje Lakpa,28.174,85.779,6966
+
+- **Right answer:** both have snow on top. NOTES.md says that snow is drawn above about 5,300 m, and Dhaulagiri rises nearly 2,900 m above that.
+- **What it did:** Dorje Lakpa has snow, but Dhaulagiri has none. It's all in the gray-green of a far hill (`#60828a` and `#6c9092`), on the board and in the terminal. A guest who sees a white peak finds a green one on the board.
+- Lower peaks lose their snow nearer by. From that terrace, 6,993 m has snow at 150 km and none at 160 km. 6,000 m has none at 110 km, and 5,700 m has none at 80 km.
+
+The summits are still named. The sample's peaks are near enough to keep their snow.
+
+### For the owner to decide
+
+Each of these was tried, and breaks no written rule.
+
+- Alt with a key closes a form, and the key then acts on the map. So Alt-Backspace, which erases a word in a shell, drops all that was typed. After `Tab` and `e`, Alt-D removes Gurja Himal, though the screen does say so and offers `u`.
+- `+4` is measured from the viewpoint that I'm looking from, even in another viewpoint's form. On the sample, `c`, `Space` and `e` open Hill, at 3,210 m, and a height of `+4` lowers it to 2,878 m.
+- A peak beside the viewpoint flattens the whole skyline. From the hill, place Poon Hill at 3,210 m, 2 m due north. It's labeled far below the horizon, and at 80 by 24 the real mountains shrink to about two rows.
+- A ridge's point that's on a peak can't be selected. To take a ridge off the wrong peak, I have to remove the ridge or the peak.
+- A pasted name with an unseen direction mark (U+200E), as text copied from the web can have, is refused for "control characters".
+
+### What I tried
+
+All of it was on the built program, in a terminal.
+
+- Four boards as pictures: the terrace with and without roofs, the hill at 360°, and nine real peaks from Nagarkot. I drew their shapes with a small script, so the lettering still hasn't been seen in a real font.
+- Keys pressed in forms, the help and the question about replacing a file, also in the middle of a line. None but Alt reached the map or dropped the line, and a paste outside a form did nothing.
+- 15 odd names, typed and pasted. Nepali with joiners, Tibetan, Chinese, Urdu and XML's own marks reached the map's file and the board unchanged. Every board was well-formed XML.
+- 60 random sessions of 30 actions, each undone to its start and redone to its end. The saved map matched exactly both times, and 465 rows of the summit list had the right bearing and the right "off view".
+- A change followed at once by a form, or by Ctrl-Z and then `fg` or a closed terminal. Each was saved, and a private map's file stayed private.
+- 50 steps of walking and an export took 1.4 s with 1,000 peaks, 11 s with 3,000, and 1.6 s with a ridge of 20,000 points.
