@@ -165,3 +165,23 @@ test "a file that can't be read is refused, and its name can be mended" {
   owner.submit("{clear_field}lists/good.csv\r")
   expect owner.screen.contains("Imported: 2 added")
 }
+
+const header_with_source = "local,visitor,latitude,longitude,height,source\n"
+
+test "a height with a comma and no quotes is refused, even if its row ends in a blank cell" {
+  list = each(
+    "{header_with_source},Dhaulagiri,28.695,83.4875,8,167,\n",
+    "Visitor,Local,Height,Latitude,Longitude,Source\nDhampus Peak,,6,012,28.8,83.6167,\n",
+  )
+
+  var owner = owner_of(sample.ghorepani())
+  owner.expect_refusal(list, "row 2 has too many cells.")
+}
+
+test "a quoted height is read, and so is a short row before a long, empty one" {
+  rows = each(`,Dhaulagiri,28.695,83.4875,"8,167",`, ",Dhaulagiri,28.695,83.4875,8167\n,,,,,,,,")
+  var owner = owner_of(sample.ghorepani())
+  owner.import_list("{header_with_source}{rows}\n")
+  expect owner.screen.contains("Imported: 0 added, 1 moved, 0 unchanged, 0 off the map.")
+  expect owner.app.map.peaks[1].spot.height == 816_700
+}
