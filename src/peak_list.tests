@@ -67,6 +67,33 @@ test "a bad row is numbered as in a spreadsheet, past blank lines and breaks ins
   expect refusal("note,{header}\"two\nlines\",Z,,28,83,1\n\n,{row}\n").starts_with(reason)
 }
 
+// A few cells after the five columns, each of which is filled or blank.
+type Tail = List<Bool> where it.size <= 4
+
+fn with_tail(row: Str, tail: Tail) -> Text {
+  blank = each("", " ", `""`)
+  row + tail.map(is_filled => ",{if is_filled { "x" } else { blank }}").join("")
+}
+
+test "a peak's row is read just when it has no more cells than the header" (
+  titles: Tail,
+  cells: Tail,
+) {
+  row = "A,,28.5,83.7,8"
+  text = with_tail(header.trim(), titles) + "\n" + with_tail(row, cells) + each("", "\r\n")
+  if cells.size > titles.size {
+    expect refusal(text) == "row 2 has too many cells. A value with a comma needs quotes"
+  } else {
+    expect on_sample(text) == on_sample(header + row)
+  }
+}
+
+test "a row with nothing in its five columns is skipped, unless it has a value past the header" {
+  commas = ",".repeat(each(6..9))
+  expect on_sample("note,{header}{each("", "heading")}{commas}") == PeakList {}
+  expect refusal("note,{header}{commas}x").starts_with("row 2 has too many cells")
+}
+
 test "any text is read or refused" (cells: List<Text>) {
   text = header + cells.join(",")
   list = on_sample(text) catch _ { return }
