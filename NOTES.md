@@ -16,6 +16,7 @@
 10. The same latitude and longitude is the same place on the map, typed or imported, from any viewpoint, until I change the anchor.
 11. Leaving the roofs out of a board never changes my map.
 12. With Roofs at `yes`, the board is exactly what it would be without that choice.
+13. No peak is added or moved by a row that has more cells than its header.
 
 ## Other rules
 - Places are in meters east and north of the map's origin, to the centimeter, out to 500 km. Heights are from -500 to 9,000 m. North is the map's, with no allowance for a magnetic compass.
@@ -44,7 +45,7 @@
 - The screen shows south and west with a minus.
 - `G` works wherever `g` does. `a` and `i` don't work while a line is being drawn or something is being moved.
 - A list can be any ordinary file, named by its full path or from the working folder. `~` isn't expanded.
-- A list's row is empty if its five columns are, and empty rows can come before the header. A short row's missing cells are blank. A row with a value beyond the header's last cell is bad, since that's how 8,167 looks without its quotes.
+- A list's row is empty if its five columns are, and empty rows can come before the header. A short row's missing cells are blank. An empty row can be longer than the header, but is bad if it has a value beyond the header's last cell.
 - A row that's off the map must still have a good name and height, but can share its name with another row. A height of +4 in a list is 4 m above sea level.
 - A peak counts as moved even if only its height changes. An import clears the selection.
 - A signboard is written to the working folder, and replaces a file only after `y`.

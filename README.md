@@ -42,10 +42,17 @@ Save a list from your spreadsheet as UTF-8 CSV, such as this peaks.csv:
 Press `i`, and type `peaks.csv` `Enter`, or the file's path if it's in another folder. On the sample, that says "Imported: 1 added, 1 moved, 0 unchanged, 1 off the map." One `u` undoes it all.
 
 - The five columns can be in any order or case, and others are ignored. Heights are in meters above sea level.
+- A value with a comma needs quotes, so a row with more cells than the header is bad, even if the extra ones are blank. Empty rows are skipped, and short rows are read.
 - A row goes by its visitor name, or its local name if that's blank. It belongs to the peak with exactly that as either name, or else to one on exactly its spot, height included. That peak takes the row's place and height, and keeps its names and ridges.
 - Any other row adds a peak, unless it's off the map. Peaks that aren't listed stay.
 - Nothing is imported if a row is bad or fits two peaks, if two rows go by one name or belong to one peak, or if two peaks would end up on one spot. The form says which rows to mend.
 - A list with `Chuli,West` and a plain `Chuli` adds both, and is refused the second time, since `Chuli` then fits two peaks. Giving the plain one a visitor name of its own in the list, such as `Chuli,East`, mends it. A peak that's already imported isn't renamed, and is found only by its spot until you give it that name with `e`.
+
+**Check the counts and the heights after importing.** Some damage can't be told from what was meant, and goes in with no warning:
+
+- An unquoted `8,167` is read as 8 m if its row still has no more cells than the header.
+- A height that's cut short, such as `81` for 8167, is taken as it is.
+- Ditto marks (`"`) in two rows are read as the quotes round one cell, which swallows the later row and any between.
 
 ## A board without roofs
 
@@ -116,7 +123,7 @@ The proofs cover the rules, and not the steps before and after them. Turning key
 - That two summits, or three on one bearing, come out clear. That the check finds leaders that touch each other, gives no warning for a clear board, and names a pair that really clash. Generated boards are read back and measured separately.
 - Reading yes or no in Roofs, and that `yes` writes the usual board. That `no` shows what's behind each roof and changes nothing else on the board. Generated boards are compared with those of the same map with its roofs removed.
 - Reading latitudes and longitudes, placing them and showing the cursor's, and that they're the same place from any viewpoint. The places of 1,000 imported peaks are checked against separate trigonometry.
-- Reading a list, which lists are refused, and the row numbers and counts in the messages. Generated lists are compared with a plain version of the rules.
+- Reading a list, which lists are refused, such as one with too many cells in a row, and the row numbers and counts in the messages. Generated lists are compared with a plain version of the rules.
 - The keys and the rest of the forms, including that they change what's selected, that every change goes through undo, and that only `y` confirms an export.
 - That a map reads back as it was saved. Saving is tried with a power cut, a full disk, two copies that save at once, and a file that's written over or removed.
 

@@ -29,13 +29,14 @@ pub fn read(text: Str, anchor: Anchor) -> PeakList {
 
   var list = PeakList {}
   for (number, cells) in sheet[1..] {
-    // Left unquoted in the last column, 8,167 would otherwise be a height of 8.
-    if cells.size > header.size and not are_empty(cells[header.size..]) {
+    values = positions.map(position => copy (cells.get(position) else ""))
+    extra = cells[min(header.size, cells.size)..]
+    if are_empty(values) and are_empty(extra) { continue }
+
+    // An extra cell, even a blank one, may be the only sign that 8,167 was split into 8 and 167.
+    if not extra.is_empty() {
       fail BadList { reason: "row {number} has too many cells. A value with a comma needs quotes" }
     }
-
-    values = positions.map(position => copy (cells.get(position) else ""))
-    if are_empty(values) { continue }
 
     if read_peak(number, values, anchor) is some(peak) {
       list.rows.push(Row { number, peak })

@@ -15,7 +15,7 @@ fn refusal(text: Str) -> Text {
 test "a list is read however its columns, spaces and empty rows are laid out" {
   (text, number): (Text, Size) = each(
     ("{header}Seto,White,28.695,83.4875,8167", 2),
-    ("{header}Seto,White,28°41'42\"N,83°29'15\"E,+8167,,\n\n", 2),
+    ("{header}Seto,White,28°41'42\"N,83°29'15\"E,+8167\n\n", 2),
     (
       "\"HEIGHT\", Visitor ,x,x,Longitude,Latitude,local\n \"8,167\" ,White,,,८३.४८७५, 28.695,\u{a0}Seto",
       2,
@@ -61,6 +61,7 @@ test "a bad row is numbered as in a spreadsheet, past blank lines and breaks ins
     ("A,,28.5,83.7,6000.001", "in row 4, the height \"6000.001\" must be a number"),
     ("A,,28.5,83.7", "in row 4, the height \"\" must be a number"),
     ("A,,28.5,83.7,8,167", "row 4 has too many cells"),
+    ("A,,28.5,83.7,+8167,,", "row 4 has too many cells"),
     ("\"A,,28.5,83.7,6000", "in row 4, a quote isn't closed"),
   )
 
