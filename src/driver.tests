@@ -10,6 +10,9 @@ pub const back_tab = "\x1b[Z"
 pub const escape = "\x1b"
 pub const clear_field = "\x15"
 
+// A terminal sends Alt and a key as Esc and then that key.
+pub fn alt(key: Str) -> Text { escape + key }
+
 pub data Driver { app: App, session: ui.Session, screen: Text = "" }
 
 pub fn Driver.new(map: Survey, size: (Int, Int) = (100, 30)) -> Driver {
@@ -19,7 +22,7 @@ pub fn Driver.new(map: Survey, size: (Int, Int) = (100, 30)) -> Driver {
 }
 
 pub fn Driver.press(edit self, keys: Str) {
-  @session.send_keys(keys, uses_alt: false)
+  @session.send_keys(keys, uses_alt: view.options.uses_alt)
   @screen =
     @session.render((edit provider) => with ui.View = edit provider { view.show(edit @app) }).text()
 }

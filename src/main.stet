@@ -27,7 +27,6 @@ Options is cli.Cli { file as "FILE" }
 // How long the program has to finish after a signal such as SIGTERM.
 const time_to_stop = 5s
 const save_interval = 500ms
-const screen_options = ui.Options { uses_mouse: false, uses_alt: false }
 
 // Only the last two of these can replace a file, and their own claims say when.
 claim never uses files except [files.read, io.save_new, MapFile.save_changes, exporting.write]
@@ -63,7 +62,7 @@ fn autosave(path: Path, edit state: State) {
 // Takes over the terminal, runs the view until it ends, and then puts the terminal back.
 fn run_on_screen(path: Path, edit state: State) -> u8 {
   (ending, received) = terminal.full_screen(time_to_stop, screen => with ScreenIo = screen.io() {
-    ui.run(edit state, screen_options, (edit draft, edit provider) => with ui.View = edit provider {
+    ui.run(edit state, view.options, (edit draft, edit provider) => with ui.View = edit provider {
       view.show(edit draft.app)
       importing.carry_out(edit draft.app)
       exporting.carry_out(edit draft.app, path)

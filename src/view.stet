@@ -12,6 +12,8 @@ import ./skyline
 import ./status
 import ./survey { Survey }
 
+pub const options = ui.Options { uses_mouse: false, uses_alt: false }
+
 pub fn show(edit app: App) {
   ui.on_event(
     event => event is :key(key, mods)
