@@ -13,6 +13,16 @@ pub const clear_field = "\x15"
 // A terminal sends Alt and a key as Esc and then that key.
 pub fn alt(key: Str) -> Text { escape + key }
 
+// Alt with each ASCII key, which includes Esc and the Ctrl keys, and with some letters beyond that.
+// Terminals have two ways to send Alt with an arrow or a key such as Delete.
+pub fn alt_keys() -> List<Text> {
+  var keys = List.filled_by(128, code => alt("{Char(u8(code))}"))
+  for key in ["é", "ध", back_tab, "\x1bOP"] { keys.push(alt(key)) }
+  for arrow in "ABCDFH".chars { keys += [alt("\x1b[{arrow}"), "\x1b[1;3{arrow}"] }
+  for number in 1..=6 { keys += [alt("\x1b[{number}~"), "\x1b[{number};3~"] }
+  keys
+}
+
 pub data Driver { app: App, session: ui.Session, screen: Text = "" }
 
 pub fn Driver.new(map: Survey, size: (Int, Int) = (100, 30)) -> Driver {

@@ -65,6 +65,29 @@ test "a line that's still being drawn is dropped by Ctrl-C or a closed terminal"
   expect open("lodge.json", true).app.map.lines == sample.ghorepani().lines
 }
 
+test "work that's under way can be finished after Alt with every key" {
+  run_as_written()
+  (start, finish) =
+    each(("\t", "d"), ("\te", "\x05\x15Seto\r"), ("\tr\t ", "\rSpur\r"), ("\tmL]", "\r"))
+
+  for i, keys in [copy start] + driver.alt_keys() + [finish + "q"] {
+    Stdin.after(1s + 100ms * i, keys)
+  }
+
+  expect main() == 0
+  expect io.read_text("lodge.json") == storage.to_json(driver.after(start + finish).app.map)
+}
+
+test "Esc alone closes a form, and again drops the line" {
+  run_as_written()
+  for i, keys in ["\tr\t \rSpur", driver.escape, driver.escape, ".q"] {
+    Stdin.after(1s + 100ms * i, keys)
+  }
+
+  expect main() == 0
+  expect io.read_text("lodge.json") == storage.to_json(driver.after(".").app.map)
+}
+
 test "a file that isn't a valid map is left alone" {
   good = storage.to_json(sample.ghorepani())
   damaged: Text = each(
