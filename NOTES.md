@@ -17,6 +17,7 @@
 11. Leaving the roofs out of a board never changes my map.
 12. With Roofs at `yes`, the board is exactly what it would be without that choice.
 13. No peak is added or moved by a row that has more cells than its header.
+14. Alt with a key never closes a form, drops a line or a move, quits, or changes my map.
 
 ## Other rules
 - Places are in meters east and north of the map's origin, to the centimeter, out to 500 km. Heights are from -500 to 9,000 m. North is the map's, with no allowance for a magnetic compass.

@@ -22,6 +22,8 @@ Try these in order on the sample:
 | `r`, `Tab`, `Space`, `Enter`, `White ridge` `Enter` | Draws a ridge to the next peak. `o` draws a roof in the same way. |
 | `x`, `Enter` | Writes board-hill.svg. |
 
+Alt with a key may edit the field that you're typing in, as Alt-Backspace erases a word, and otherwise does nothing. A terminal sends Alt as `Esc` and then the key, so `Esc` and another key at the same instant, within about a twentieth of a second, count as Alt with that key.
+
 Give a ridge a point at least every 10 km. It runs straight between its points while the Earth curves, and that keeps the dip in its middle under 2 m.
 
 ## Latitude and longitude
@@ -124,7 +126,7 @@ The proofs cover the rules, and not the steps before and after them. Turning key
 - Reading yes or no in Roofs, and that `yes` writes the usual board. That `no` shows what's behind each roof and changes nothing else on the board. Generated boards are compared with those of the same map with its roofs removed.
 - Reading latitudes and longitudes, placing them and showing the cursor's, and that they're the same place from any viewpoint. The places of 1,000 imported peaks are checked against separate trigonometry.
 - Reading a list, which lists are refused, such as one with too many cells in a row, and the row numbers and counts in the messages. Generated lists are compared with a plain version of the rules.
-- The keys and the rest of the forms, including that they change what's selected, that every change goes through undo, and that only `y` confirms an export.
+- The keys and the rest of the forms, including that they change what's selected, that every change goes through undo, that only `y` confirms an export, and that Alt with a key does no more than edit a field.
 - That a map reads back as it was saved. Saving is tried with a power cut, a full disk, two copies that save at once, and a file that's written over or removed.
 
 ## What's checked as it runs

@@ -96,6 +96,7 @@ test "whatever is typed, undo leads back to the start" (choices: Choices) {
   var typist = after("")
   for choice in choices { typist.press(gestures[choice % gestures.size]) }
 
-  typist.press("{escape}{escape}" + "u".repeat(typist.app.past.size))
+  for keys in [escape, escape] { typist.press(keys) }
+  typist.press("u".repeat(typist.app.past.size))
   expect typist.app.preview() == sample.ghorepani()
 }

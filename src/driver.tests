@@ -1,5 +1,6 @@
 // Types into the real view, with no terminal.
 import extra/term_ui as ui
+import ./alt_escape
 import ./app { App, Item }
 import ./sample
 import ./survey { Survey }
@@ -31,8 +32,10 @@ pub fn Driver.new(map: Survey, size: (Int, Int) = (100, 30)) -> Driver {
   driver
 }
 
+// The keys arrive at one instant, so an Esc that's meant as itself has to come last.
 pub fn Driver.press(edit self, keys: Str) {
-  @session.send_keys(keys, uses_alt: view.options.uses_alt)
+  input = alt_escape.respelled(keys.bytes).utf8_lossy()
+  @session.send_keys(input, uses_alt: view.options.uses_alt)
   @screen =
     @session.render((edit provider) => with ui.View = edit provider { view.show(edit @app) }).text()
 }

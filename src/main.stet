@@ -6,6 +6,7 @@ import io
 import screen_io { ScreenIo }
 import terminal
 import extra/term_ui as ui
+import ./alt_escape
 import ./app { App }
 import ./exporting
 import ./importing
@@ -62,12 +63,14 @@ fn autosave(path: Path, edit state: State) {
 // Takes over the terminal, runs the view until it ends, and then puts the terminal back.
 fn run_on_screen(path: Path, edit state: State) -> u8 {
   (ending, received) = terminal.full_screen(time_to_stop, screen => with ScreenIo = screen.io() {
-    ui.run(edit state, view.options, (edit draft, edit provider) => with ui.View = edit provider {
-      view.show(edit draft.app)
-      importing.carry_out(edit draft.app)
-      exporting.carry_out(edit draft.app, path)
-      autosave(path, edit draft)
-    })
+    with ScreenIo = alt_escape.Respelling {} {
+      ui.run(edit state, view.options, (edit draft, edit provider) => with ui.View = edit provider {
+        view.show(edit draft.app)
+        importing.carry_out(edit draft.app)
+        exporting.carry_out(edit draft.app, path)
+        autosave(path, edit draft)
+      })
+    }
   }) catch e {
     return io.report(1, "viewboard: can't use the terminal: {e}")
   }

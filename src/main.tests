@@ -74,8 +74,10 @@ test "work that's under way can be finished after Alt with every key" {
     Stdin.after(1s + 100ms * i, keys)
   }
 
-  expect main() == 0
-  expect io.read_text("lodge.json") == storage.to_json(driver.after(start + finish).app.map)
+  // This is the fake terminal's size, which sets the length of a step.
+  var undisturbed = driver.Driver.new(sample.ghorepani(), (80, 24))
+  undisturbed.press(start + finish)
+  expect main() == 0 and io.read_text("lodge.json") == storage.to_json(undisturbed.app.map)
 }
 
 test "Esc alone closes a form, and again drops the line" {

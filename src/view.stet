@@ -12,7 +12,7 @@ import ./skyline
 import ./status
 import ./survey { Survey }
 
-pub const options = ui.Options { uses_mouse: false, uses_alt: false }
+pub const options = ui.Options { uses_mouse: false, uses_alt: true }
 
 pub fn show(edit app: App) {
   ui.on_event(
