@@ -1,7 +1,14 @@
 import random
+import extra/tui { Color, Frame }
 import ./compass
-import ./helpers { add_line, add_peak, at, survey_of }
+import ./driver { Driver }
+import ./helpers { add_line, add_peak, at, cells_where, survey_of }
+import ./peak_list
 import ./sample
+import ./signboard { Board }
+import ./skyline
+import ./survey { Change, Viewpoint }
+import ./svg_reader { attribute, color_at_top, elements, number }
 
 fn straight_ahead(map: Survey) -> List<Surface> {
   strip(map, Panorama.new(map, map.viewpoints[0]), 0.5).map(band => band.surface)
@@ -53,4 +60,68 @@ test "a roof right overhead fills the picture" {
   for percent in 0..100 {
     expect strip(map, view, F64(percent) / 100.0).any(band => band.top > 89.0)
   }
+}
+
+const snow_colors: List<Text> = ["#fcfcff", "#ccd8ee"]
+const rock_colors: List<Text> = ["#909eb4", "#7e8aa6"]
+
+fn seen_from_height(terrace: Int, changes: [Change]) -> Survey {
+  survey_of(
+    [Change.set_viewpoint(0, Viewpoint { name: "Terrace", spot: at(0, 0, terrace) })] + changes
+  )
+}
+
+fn board_of(map: Survey) -> Text { Board.new(map, Panorama.new(map, map.viewpoints[0])).svg }
+
+fn land_colors(board: Str) -> List<Text> {
+  elements(board, "polygon").map(shape => attribute(shape, "fill"))
+}
+
+fn nagarkot() -> Survey {
+  list = """
+    local,visitor,latitude,longitude,height
+    ,Dhaulagiri,28.695,83.4875,8167
+    ,Dorje Lakpa,28.174,85.779,6966
+    """
+  var owner = Driver.new(seen_from_height(2175, []))
+  owner.press("a27.715\r85.521\r>")
+  rows = peak_list.read(list, owner.app.anchor()).rows
+  owner.app.map.after(rows.map(row => Change.add_peak(row.peak)))
+}
+
+test "from Nagarkot, Dhaulagiri and Dorje Lakpa are snow and rock on the board" {
+  board = board_of(nagarkot())
+  expect elements(board, "polyline").map(leader => attribute(leader, "points"))
+    == ["179,362 179,368 111,400 111,528 111,548", "1184,267 1184,368 1184,400 1184,430 1184,450"]
+  for dot in elements(board, "circle") {
+    expect snow_colors.has(color_at_top(board, number(dot, "cx")) else "sky")
+  }
+
+  expect land_colors(board).all(color => snow_colors.has(color) or rock_colors.has(color))
+}
+
+test "and so they are in the terminal" {
+  map = nagarkot()
+  view = Panorama.new(map, map.viewpoints[0])
+  var frame = Frame.new((each(80..=200), each(10, 24)))
+  skyline.draw(edit frame, map, view, none)
+  expect label_columns(view, frame.columns).all(column => columns_with(frame, :snow).has(column))
+  expect [Surface.forest, :hill, :far_hill].all(hill => columns_with(frame, hill).is_empty())
+}
+
+fn columns_with(frame: Frame, wanted: Surface) -> List<Int> {
+  colors = [wanted.sunny, wanted.shaded].map(((red, green, blue)) => Color.rgb(red, green, blue))
+  cells = cells_where(frame, style => colors.has(style.color) or colors.has(style.background))
+  cells.map(cell => cell.0)
+}
+
+test "a far peak that's above the snow line has snow" {
+  spot = each(at(0, 110_000, 6000), at(0, 80_000, 5700), at(0, 160_000, 6993))
+  colors = land_colors(board_of(seen_from_height(2175, [add_peak("Far", spot)])))
+  expect colors.sorted() == (snow_colors + rock_colors).sorted()
+}
+
+test "one that's below it is a hill, near or far" {
+  peak = add_peak("Low", at(0, each(20_000, 110_000), 5000))
+  expect land_colors(board_of(seen_from_height(2175, [peak]))) == ["#60828a", "#6c9092"]
 }

@@ -36,6 +36,17 @@ pub fn color_at_foot(source: Str, x: Int) -> Text? {
   attribute(try shapes.first_where(shape => points_of(shape).has(foot)), "fill")
 }
 
+// The color of the land that's against the sky at `x`, or none if there's only sky.
+pub fn color_at_top(source: Str, x: Int) -> Text? {
+  edges = elements(source, "polygon").flat_map(shape => {
+    points_of(shape)
+      .filter(point => point.0 == F64(x))
+      .map(point => (point.1, attribute(shape, "fill")))
+  })
+
+  (try edges.min_by(edge => edge.0)).1
+}
+
 pub fn has_roof_color(source: Str) -> Bool {
   source.contains("#ba8448") or source.contains("#96662c")
 }
