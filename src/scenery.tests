@@ -125,3 +125,50 @@ test "one that's below it is a hill, near or far" {
   peak = add_peak("Low", at(0, each(20_000, 110_000), 5000))
   expect land_colors(board_of(seen_from_height(2175, [peak]))) == ["#60828a", "#6c9092"]
 }
+
+// These are in meters. The snow line is ragged, by less than 200 m either way.
+type Altitude = Int where 0 <= it <= 9000
+type Distance = Int where 100 <= it <= 480_000
+
+test "snow starts at about 5,300 m at any distance, with rock below it" (
+  terrace: Altitude,
+  height: Altitude,
+  distance: Distance,
+  facing: compass.Degrees,
+) {
+  angle = F64(facing).to_radians()
+  east = space.rounded(F64(distance) * angle.sin())
+  north = space.rounded(F64(distance) * angle.cos())
+  ends = [-1, 1].map(side => at(east + side * north / 50, north - side * east / 50, height))
+  land = each(add_peak("Any", at(east, north, height)), add_line(:ridge, "Any", ends))
+  map = seen_from_height(terrace, [land])
+  view = Panorama.new(map, Viewpoint { ..map.viewpoints[0], arc: compass.Arc { facing } })
+
+  // This looks right at it, and finds the height above sea level of each band's top.
+  off_center = (F64(east).atan2(F64(north)) - angle).sin().asin().to_degrees()
+  bands = strip(map, view, 0.5 + off_center / 120.0)
+  away = F64(east).hypot(F64(north))
+  sunk = away * away / (2.0 * 6_371_000.0) * 6.0 / 7.0
+  tops = bands.map(band => F64(terrace) + 1.6 + sunk + away * band.top.to_radians().tan())
+
+  match bands.map(band => band.surface) {
+    [:rock, :snow] => expect 5100.0 < tops[0] < 5500.0 and height > 5300
+    [:rock] => expect 5300 < height < 5500
+    [:forest | :hill | :far_hill] => expect height <= 5300
+    else => panic("there's snow with no rock below it, or no land")
+  }
+}
+
+test "land at the snow line has the same snow near and far" {
+  (east, north, height) = (each(-1, 0, 1), each(1, 2, 3), 5100 + 50 * each(0..=8))
+  has_snow = [1000, 20_000, 160_000].map(scale => {
+    spot = at(east * scale, north * scale, height)
+    map = survey_of([add_peak("Any", spot)])
+    view = Panorama.new(map, map.viewpoints[0])
+    surfaces = strip(map, view, 0.5 + helpers.bearing_of(spot) / 120.0).map(band => band.surface)
+    expect surfaces == [:rock, :snow] or not surfaces.has(:snow)
+    surfaces.has(:snow)
+  })
+
+  expect has_snow.all(answer => answer == has_snow[0])
+}
