@@ -18,6 +18,7 @@
 12. With Roofs at `yes`, the board is exactly what it would be without that choice.
 13. No peak is added or moved by a row that has more cells than its header.
 14. Alt with a key never closes a form, drops a line or a move, quits, or changes my map.
+15. Whether land has snow depends on its height above sea level, and never on how far away it is.
 
 ## Other rules
 - Places are in meters east and north of the map's origin, to the centimeter, out to 500 km. Heights are from -500 to 9,000 m. North is the map's, with no allowance for a magnetic compass.
@@ -35,7 +36,8 @@
 - A selected summit that's hidden is marked × where it would be, unless a pin is in that cell. The word "hidden" is left out if it would be next to a pin.
 - The signboard grows wider to hold every name in full, and taller if leaders from far aside would run together. It doesn't name hidden summits at all. Leaders to summits on nearly one bearing come down side by side, swerve round each other's dots, and each turns in to its own. At an edge of the view they can go out into the board's margin.
 - The warning about a crowded board has a row of its own, under the export's message, until the next key. It names one pair, even if more clash.
-- The skyline's heights are scaled to fit its summits. The signboard stretches them by at most two. Snow is drawn above about 5,300 m, for looks alone.
+- The skyline's heights are scaled to fit its summits. The signboard stretches them by at most two.
+- A peak or a ridge that rises above 5,300 m is rock, with snow above a ragged line that's within 200 m of that height. Lower ones have neither. It's for looks alone, and a cap that's narrower than one of the terminal's columns can be missed there.
 - Either of a peak's names can be left blank, but not both. A summit with a blank name, or with two that are exactly the same, has one name. That's shown once wherever the summit is named, and `e` opens it in Local name.
 - In a form, Enter goes on to the next blank field, even a name that can stay blank, and finishes when there's none.
 - A typed name that has only invisible characters counts as blank. A file that has one still opens.

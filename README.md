@@ -122,6 +122,7 @@ The proofs cover the rules, and not the steps before and after them. Turning key
 - That a peak never hides its own summit, where the view's edges are, and that the nearest obstruction is the one blamed.
 - That columns and heights are true to scale. Generated maps, and a board made from 1,000 peaks, are checked against separate trigonometry.
 - Painting, and where the skyline puts names and the mark for a hidden summit. Tests read the SVG and the screen back, to see that names lead to their own summits, that dots are on the painted land, and that the right obstruction is marked. The width of a name on the signboard is an estimate, since the font is the printer's.
+- That snow starts at about 5,300 m above sea level at any distance, with rock below it. Generated peaks and ridges are checked against separate trigonometry.
 - That two summits, or three on one bearing, come out clear. That the check finds leaders that touch each other, gives no warning for a clear board, and names a pair that really clash. Generated boards are read back and measured separately.
 - Reading yes or no in Roofs, and that `yes` writes the usual board. That `no` shows what's behind each roof and changes nothing else on the board. Generated boards are compared with those of the same map with its roofs removed.
 - Reading latitudes and longitudes, placing them and showing the cursor's, and that they're the same place from any viewpoint. The places of 1,000 imported peaks are checked against separate trigonometry.

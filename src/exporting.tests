@@ -130,7 +130,7 @@ fn Driver.take_board(edit self, roofs: Str) -> Text {
   source
 }
 
-test "Roofs starts at yes, and Enter writes the board that it did before there was a choice" {
+test "Roofs starts at yes, and Enter writes the usual board" {
   var owner = raised_sample()
   owner.press("x")
   rows = ["Export the signboard", "board-terrace.svg", "Roofs         yes ", "Esc cancel"]
@@ -141,7 +141,7 @@ test "Roofs starts at yes, and Enter writes the board that it did before there w
   source = io.read_text("board-terrace.svg")
   expect has_roof_color(source)
   expect codec.hex(sha256(source))
-    == "3c979fba2068a6bfed4aaa7db4db1379604d5a0cab08df8f974ae40552d22255"
+    == "2fb6aec6cee6593c8646f663965d4215283e275f3479bf8d75bdf6f8712c97a5"
 }
 
 test "with no, the hills show where the roof was, and the rest of the board stays" {

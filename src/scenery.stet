@@ -27,7 +27,7 @@ pub fn Band.color(self) -> Rgb {
 }
 
 // Where a strip's bearing crosses a crest.
-data Hit { cause: Cause, distance: F64, up: F64, falls_to_right: Bool, is_alpine: Bool }
+data Hit { cause: Cause, distance: F64, up: F64, falls_to_right: Bool }
 
 // Returns what shows at `fraction` of the way across the view, from the bottom up.
 pub fn strip(map: Survey, view: Panorama, fraction: F64, shows_roofs: Bool = true) -> List<Band> {
@@ -38,7 +38,6 @@ pub fn strip(map: Survey, view: Panorama, fraction: F64, shows_roofs: Bool = tru
   }
 
   arc = view.viewpoint.arc
-  snow_up = F64(snow_line - view.viewpoint.spot.height)
   bearing = F64(arc.left()) + fraction * F64(arc.width)
   var bands = List<Band>(), covered = -90.0
   for hit in hits(view, bearing).sorted_by(hit => hit.distance) {
@@ -48,8 +47,9 @@ pub fn strip(map: Survey, view: Panorama, fraction: F64, shows_roofs: Bool = tru
     band = Band { cause: hit.cause, surface: surface(map, hit), is_sunny: hit.falls_to_right, top }
     if band.surface is :roof and not shows_roofs { continue }
 
-    snow_from = (snow_up + raggedness(bearing)).atan2(hit.distance).to_degrees()
-    if band.surface is :roof or top <= snow_from {
+    snow_up = space.above_eye(view.viewpoint.spot, snow_line, space.rounded(hit.distance.powi(2)))
+    snow_from = (F64(snow_up) + raggedness(bearing)).atan2(hit.distance).to_degrees()
+    if band.surface is not :rock or top <= snow_from {
       bands.push(band)
     } else {
       if snow_from > covered { bands.push(Band { ..band, top: snow_from }) }
@@ -79,14 +79,7 @@ fn hits(view: Panorama, bearing: F64) -> List<Hit> {
 
       // Rounding can put a crest that's right overhead a hair behind the eye.
       if distance < -0.001 { continue }
-      is_alpine = obstacle.crest.any(point => point.up > snow_line - view.viewpoint.spot.height)
-      found.push(Hit {
-        cause: obstacle.cause,
-        distance: max(distance, 0.0),
-        up,
-        falls_to_right,
-        is_alpine,
-      })
+      found.push(Hit { cause: obstacle.cause, distance: max(distance, 0.0), up, falls_to_right })
     }
   }
 
@@ -98,9 +91,16 @@ fn mix(from: Int, to: Int, along: F64) -> F64 { F64(from) + along * (F64(to) - F
 // A range that reaches the snow is rock all along. Other land is hazier the farther it is.
 fn surface(map: Survey, hit: Hit) -> Surface {
   if hit.cause is :line(i) and map.lines[i].kind is :roof { return :roof }
-  if hit.is_alpine { return :rock }
+  if reaches_snow(map, hit.cause) { return :rock }
   if hit.distance < F64(4 * kilometer) { return :forest }
   if hit.distance < F64(14 * kilometer) { :hill } else { :far_hill }
+}
+
+fn reaches_snow(map: Survey, cause: Cause) -> Bool {
+  match cause {
+    :peak(i) => map.peaks[i].spot.height > snow_line
+    :line(i) => map.lines[i].points.any(point => point.height > snow_line)
+  }
 }
 
 // This keeps the snow line from looking ruled.

@@ -46,8 +46,13 @@ pub fn seen_from(stand: Spot, spot: Spot) -> Offset {
       - (result.east * result.east + result.north * result.north) / (2 * 637_100_000 * 7 / 6)
 
   level = Offset { east: spot.east - stand.east, north: spot.north - stand.north }
-  curve_of_earth = dot(level, level) / apparent_earth_diameter
-  Offset { ..level, up: spot.height - stand.height - eye_height - curve_of_earth }
+  Offset { ..level, up: above_eye(stand, spot.height, dot(level, level)) }
+}
+
+// Turns a height above sea level into an Offset's `up`, which is lower the farther away it is.
+pub fn above_eye(stand: Spot, height: Height, distance_squared: Int) -> Int {
+  curve_of_earth = distance_squared / apparent_earth_diameter
+  height - stand.height - eye_height - curve_of_earth
 }
 
 // This is positive if `b` is to the right of `a`, and 0 if they're in line with the eye.
