@@ -189,3 +189,10 @@ test "the anchor can't be on a pole" {
   refused = after("a{each("90", "-90", "90°0'0\"S")}\r0\r")
   expect refused.screen.contains("on a pole") and refused.app.map == sample.ghorepani()
 }
+
+test "+4 raises the hill by 4 m, even from the terrace" {
+  var owner = after("c e\t{clear_field}+4\r")
+  expect owner.app.map.viewpoints.map(viewpoint => viewpoint.spot.height) == [287_400, 321_400]
+  owner.press("u")
+  expect owner.app.map == sample.ghorepani()
+}
