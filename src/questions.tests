@@ -196,3 +196,31 @@ test "+4 raises the hill by 4 m, even from the terrace" {
   owner.press("u")
   expect owner.app.map == sample.ghorepani()
 }
+
+type Rise = Int where 0 <= it <= 5000
+
+test "+ raises a viewpoint from its own ground, wherever the view is from" (rise: Rise) {
+  var owner = after("nValley\r1200\r" + "v".repeat(each(0..3)))
+  index = each(0..3)
+  var raised = owner.app.map.viewpoints[index]
+  raised.spot.height += rise * space.meter
+  expected = owner.app.map.after([:set_viewpoint(index, raised)])
+
+  owner.app.select(:viewpoint(index))
+  owner.press("e\t{clear_field}+{rise}\r")
+  expect owner.app.map == expected
+}
+
+test "in every other form, + is measured from where the view is" {
+  (standing, height) = each((0, 287_800), (1, 321_400))
+  (go, other) = ("v".repeat(standing), Item.viewpoint(1 - standing))
+  plus_4 = "{clear_field}+4\r"
+  spots = [
+    edited(other, "{go}nBalcony\r{plus_4}").viewpoints[2].spot,
+    edited(other, "{go}pA\rB\r{plus_4}").peaks[8].spot,
+    edited(other, "{go}o{plus_4}l \r\rShed\r").lines[7].points[0],
+    edited(:peak(3), "{go}e\t\t{plus_4}").peaks[3].spot,
+    edited(:corner(6, 1), "{go}e{plus_4}").lines[6].points[1],
+  ]
+  expect spots.all(spot => spot.height == height)
+}
