@@ -185,3 +185,13 @@ test "a quoted height is read, and so is a short row before a long, empty one" {
   expect owner.screen.contains("Imported: 0 added, 1 moved, 0 unchanged, 0 off the map.")
   expect owner.app.map.peaks[1].spot.height == 816_700
 }
+
+test "a listed name with unseen marks at its ends belongs to the peak without them" {
+  var owner = owner_of(sample.ghorepani())
+  owner.import_list("{header},Dhaulagiri\u{200b},28.695,83.4875,8167")
+  expect owner.screen.contains("Imported: 0 added, 1 moved, 0 unchanged, 0 off the map.")
+  owner.import_list("{header},\u{200f}Dhaulagiri \u{200e},28.695,83.4875,8167")
+  expect owner.screen.contains("Imported: 0 added, 0 moved, 1 unchanged, 0 off the map.")
+  expect owner.app.map.peaks.map(peak => peak.names)
+    == sample.ghorepani().peaks.map(peak => peak.names)
+}

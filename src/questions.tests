@@ -224,3 +224,16 @@ test "in every other form, + is measured from where the view is" {
   ]
   expect spots.all(spot => spot.height == height)
 }
+
+fn pasted(text: Str) -> Text { "\x1b[200~{text}\x1b[201~" }
+
+fn peak_named(local: Str, visitor: Str) -> Driver {
+  after("g0\r30000\rp{pasted(local)}\r{visitor}\r6500\r")
+}
+
+test "a pasted name loses a direction mark at its end, and keeps a joiner" {
+  seto = peak_named("Seto\u{200e}", "Seto").app.map
+  expect seto == sample_with(helpers.add_named_peak("Seto", "Seto", at(0, 30_000, 6500)))
+  expect peak_named("\u{200e}", "").screen.contains("A peak needs a name")
+  expect storage.to_json(peak_named("र्\u{200d}य", "").app.map).contains("र्\u{200d}य")
+}
