@@ -62,6 +62,14 @@ fn somewhere(edit rng: random.Rng, reach: Int, height: Int) -> Spot {
   at(rng.below(2 * reach) - reach, rng.below(2 * reach) - reach, height)
 }
 
+// What a name that's copied from the web can have at its ends.
+pub type Stray = space | no_break_space | zero_width_space | left_to_right | right_to_left
+pub type Strays = List<Stray> where it.size <= 4
+
+pub fn strays_text(strays: Strays) -> Text {
+  strays.map(stray => [" ", "\u{a0}", "\u{200b}", "\u{200e}", "\u{200f}"][Int(stray)]).join("")
+}
+
 // The column and row of each cell with such a style, in a frame that has one character in a cell.
 pub fn cells_where(frame: Frame, is_wanted: fn(Style) -> Bool) -> List<(Int, Int)> {
   var cells = List<(Int, Int)>()

@@ -220,3 +220,9 @@ test "the warning goes once the disk has room again" {
 
   expect saved_facing() == 10
 }
+
+test "opening a map keeps the zero-width spaces in its names" {
+  saved = storage.to_json(sample.ghorepani()).replace(`"Dhaulagiri`, "\"\u{200b}Dhaulagiri")
+  io.save("lodge.json", saved)
+  expect storage.to_json(open("lodge.json", false).app.map) == saved
+}

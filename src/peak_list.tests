@@ -1,3 +1,4 @@
+import ./helpers { Strays, strays_text }
 import ./sample
 import ./survey { Names }
 
@@ -99,4 +100,10 @@ test "any text is read or refused" (cells: List<Text>) {
   text = header + cells.join(",")
   list = on_sample(text) catch _ { return }
   expect list.rows.size + list.off_the_map < text.lines().size
+}
+
+test "spaces and marks around a listed name make no difference" (left: Strays, right: Strays) {
+  row = each("<A>,<B>,28.5,83.7,1", `<>,"<A, B>",28.5,83.7,1`, "<A>,<>,28.5,83.7,1", "<>,<>,,,")
+  padded = row.replace("<", strays_text(left)).replace(">", strays_text(right))
+  expect on_sample(header + padded) == on_sample(header + row.replace("<", "").replace(">", ""))
 }

@@ -1,6 +1,6 @@
 import json
 import ./driver { Driver, after, clear_field, edited, escape, sample_with }
-import ./helpers { add_line, add_peak, at, survey_of }
+import ./helpers { Strays, add_line, add_named_peak, add_peak, at, strays_text, survey_of }
 import ./sample
 import ./signboard
 import ./storage
@@ -233,7 +233,36 @@ fn peak_named(local: Str, visitor: Str) -> Driver {
 
 test "a pasted name loses a direction mark at its end, and keeps a joiner" {
   seto = peak_named("Seto\u{200e}", "Seto").app.map
-  expect seto == sample_with(helpers.add_named_peak("Seto", "Seto", at(0, 30_000, 6500)))
+  expect seto == sample_with(add_named_peak("Seto", "Seto", at(0, 30_000, 6500)))
   expect peak_named("\u{200e}", "").screen.contains("A peak needs a name")
   expect storage.to_json(peak_named("र्\u{200d}य", "").app.map).contains("र्\u{200d}य")
+}
+
+test "spaces and marks around a name or a title make no difference in any form" (
+  left: Strays,
+  right: Strays,
+  is_pasted: Bool,
+) {
+  padded = strays_text(left) + "Seto" + strays_text(right)
+  keys = each(
+    "pNAME\rNAME\r6500\r",
+    "nNAME\r+4\r",
+    "\tr\t \rNAME\r",
+    "\te\t{clear_field}NAME\r",
+    "ce{clear_field}NAME\r",
+    "\t e{clear_field}NAME\r",
+    "x{clear_field}NAME\r",
+  )
+
+  plain = after(keys.replace("NAME", "Seto")).app.map
+  expect storage.to_json(plain).contains(`"Seto"`)
+  expect after(keys.replace("NAME", if is_pasted { pasted(padded) } else { padded })).app.map
+    == plain
+}
+
+test "joiners, and the inside of a name, aren't trimmed" {
+  name =
+    each("\u{200d}Seto\u{200d}", "\u{200c}Seto\u{200c}", "Se\u{200b}to", "Seto\u{200b}\u{200d}")
+  expect peak_named("\u{200e}{name}\u{200b}", "").app.map.peaks.get(8)?.names.local == name
+  expect peak_named("Se\u{200e}to", "").screen.contains("can't have control characters")
 }
