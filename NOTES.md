@@ -41,6 +41,7 @@
 - Either of a peak's names can be left blank, but not both. A summit with a blank name, or with two that are exactly the same, has one name. That's shown once wherever the summit is named, and `e` opens it in Local name.
 - In a form, Enter goes on to the next blank field, even a name that can stay blank, and finishes when there's none.
 - A typed name that has only invisible characters counts as blank. A file that has one still opens.
+- A file's name loses the marks at its ends as other names do, but a number or a list's header doesn't. A name that was saved with a zero-width space keeps it, and is matched with it, until its form is next accepted.
 - A height of +4 is measured from a viewpoint's own ground when that viewpoint is edited. In every other form, it's measured from the ground of the viewpoint that I'm looking from.
 - Numbers can be typed in any script's digits. A comma can only set off thousands.
 - The anchor ties one place on the map to a latitude and longitude, and can't be on a pole. It's saved and can be undone. It stays put when its viewpoint is walked or removed, and setting it again moves nothing. Empty and older maps have none.

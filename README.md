@@ -24,6 +24,8 @@ Try these in order on the sample:
 
 Alt with a key may edit the field that you're typing in, as Alt-Backspace erases a word, and otherwise does nothing. A terminal sends Alt as `Esc` and then the key, so `Esc` and another key at the same instant, within about a twentieth of a second, count as Alt with that key.
 
+Spaces, zero-width spaces (U+200B) and direction marks (U+200E, U+200F) are dropped from both ends of a name or a title that you type, paste or list. Joiners and the inside of a name are left alone, and opening a map changes none of its names.
+
 Give a ridge a point at least every 10 km. It runs straight between its points while the Earth curves, and that keeps the dip in its middle under 2 m.
 
 ## Latitude and longitude
@@ -88,7 +90,7 @@ The proofs cover the rules, and not the steps before and after them. Turning key
 - Each leader starts under its own name and ends on its own dot. Leaders enter the picture apart, in the order of their names.
 - If a board passes the check for crowding, no leader touches another summit's dot, and no two dots touch. That every export runs this check, and warns if it fails, is only tested.
 
-**Names.** What counts as a blank name is only tested.
+**Names.** What counts as a blank name, and what's dropped from a name's ends, are only tested.
 - A peak's form is refused for having no name when both are blank, and only then. The names that it accepts are the one or two that were typed.
 - A summit's label has each of its names once, and leaves out only a blank one.
 
@@ -127,7 +129,7 @@ The proofs cover the rules, and not the steps before and after them. Turning key
 - Reading yes or no in Roofs, and that `yes` writes the usual board. That `no` shows what's behind each roof and changes nothing else on the board. Generated boards are compared with those of the same map with its roofs removed.
 - Reading latitudes and longitudes, placing them and showing the cursor's, and that they're the same place from any viewpoint. The places of 1,000 imported peaks are checked against separate trigonometry.
 - Reading a list, which lists are refused, such as one with too many cells in a row, and the row numbers and counts in the messages. Generated lists are compared with a plain version of the rules.
-- The keys and the rest of the forms, including that they change what's selected, that every change goes through undo, that only `y` confirms an export, and that Alt with a key does no more than edit a field.
+- The keys and the rest of the forms, including that they change what's selected, what `+4` is measured from, that every change goes through undo, that only `y` confirms an export, and that Alt with a key does no more than edit a field.
 - That a map reads back as it was saved. Saving is tried with a power cut, a full disk, two copies that save at once, and a file that's written over or removed.
 
 ## What's checked as it runs

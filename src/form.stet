@@ -22,6 +22,16 @@ pub table Field | label: Str {
   roofs         | "Roofs"
 }
 
+// Drops the spaces at a value's ends. A name also loses the zero-width spaces and direction marks
+// that come with text from the web.
+pub fn Field.trim(self, value: Str) -> Str {
+  is_name = self is :plain_name | :local_name | :visitor_name | :title | :file
+  unicode.trim_where(
+    value,
+    char => char.is_space() or (is_name and char is '\u{200b}' | '\u{200e}' | '\u{200f}'),
+  )
+}
+
 pub data Mistake { field: Field, message: Text }
 pub data NoName {}
 pub data Form { title: Text, entries: List<(Field, Text)>, problem: Text = "" }
@@ -44,7 +54,7 @@ pub fn Form.has(self, field: Field) -> Bool { @entries.any(entry => entry.0 == f
 
 fn Form.typed(self, field: Field) -> Str {
   entry = @entries.first_where(entry => entry.0 == field) else panic("the form has that field")
-  unicode.trim(entry.1)
+  field.trim(entry.1)
 }
 
 pub fn Form.name(self, field: Field) -> Name {

@@ -29,7 +29,8 @@ pub fn read(text: Str, anchor: Anchor) -> PeakList {
 
   var list = PeakList {}
   for (number, cells) in sheet[1..] {
-    values = positions.map(position => copy (cells.get(position) else ""))
+    values =
+      Column.all.map(column => copy column.field.trim(cells.get(positions[Int(column)]) else ""))
     extra = cells[min(header.size, cells.size)..]
     if are_empty(values) and are_empty(extra) { continue }
 
