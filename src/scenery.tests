@@ -132,10 +132,11 @@ type Distance = Int where 100 <= it <= 480_000
 
 test "snow starts at about 5,300 m at any distance, with rock below it" (
   terrace: Altitude,
-  height: Altitude,
+  drawn: Altitude,
   distance: Distance,
   facing: compass.Degrees,
 ) {
+  height = each(drawn, 5100 + drawn % 400)
   angle = F64(facing).to_radians()
   east = space.rounded(F64(distance) * angle.sin())
   north = space.rounded(F64(distance) * angle.cos())
