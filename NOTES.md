@@ -1,7 +1,7 @@
 # Notes
 
 ## Open questions
-- Should a board with no roofs name a summit that only a roof hides? Today it's painted but not named or counted, as Gurja Himal is from the sample's terrace. Guests still can't see it, and rule 1 says that it's never labeled.
+None.
 
 ## Rules that must always hold
 1. A summit that's behind a ridge or a roof is never labeled as visible, on the screen or on the signboard.
@@ -40,6 +40,7 @@
 - A peak or a ridge that rises above 5,300 m is rock, with snow above a ragged line that's within 200 m of that height. Lower ones have neither. It's for looks alone, and a cap that's narrower than one of the terminal's columns can be missed there.
 - Either of a peak's names can be left blank, but not both. A summit with a blank name, or with two that are exactly the same, has one name. That's shown once wherever the summit is named, and `e` opens it in Local name.
 - In a form, Enter goes on to the next blank field, even a name that can stay blank, and finishes when there's none.
+- Two Escs that arrive together are Alt-Esc, and do nothing. Two that arrive one after the other are each Esc.
 - A typed name that has only invisible characters counts as blank. A file that has one still opens.
 - A file's name loses the marks at its ends as other names do, but a number or a list's header doesn't. A name that was saved with a zero-width space keeps it, and is matched with it, until its form is next accepted.
 - A height of +4 is measured from a viewpoint's own ground when that viewpoint is edited. In every other form, it's measured from the ground of the viewpoint that I'm looking from.

@@ -1,5 +1,7 @@
 # Reviews
 
+Both bugs of 2027-01-08 are fixed, and so are Alt in a form, `+4` and unseen marks in names. The owner chose to leave the rest of that day's findings as they are.
+
 ## 2027-01-08, at b784e80
 
 One small bug, in reading a list that was written by hand. None in what's visible, the order of bearings, names, saving or leaving out roofs.
