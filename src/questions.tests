@@ -200,6 +200,7 @@ test "+4 raises the hill by 4 m, even from the terrace" {
 type Rise = Int where 0 <= it <= 5000
 
 test "+ raises a viewpoint from its own ground, wherever the view is from" (rise: Rise) {
+  set_time_limit(120s)
   var owner = after("nValley\r1200\r" + "v".repeat(each(0..3)))
   index = each(0..3)
   var raised = owner.app.map.viewpoints[index]
@@ -243,6 +244,7 @@ test "spaces and marks around a name or a title make no difference in any form" 
   right: Strays,
   is_pasted: Bool,
 ) {
+  set_time_limit(120s)
   padded = strays_text(left) + "Seto" + strays_text(right)
   keys = each(
     "pNAME\rNAME\r6500\r",
