@@ -7,6 +7,9 @@ import ./survey { Survey }
 import ./view
 
 pub const up = "\x1b[A"
+pub const page_up = "\x1b[5~"
+pub const page_down = "\x1b[6~"
+pub const delete = "\x1b[3~"
 pub const back_tab = "\x1b[Z"
 pub const escape = "\x1b"
 pub const clear_field = "\x15"

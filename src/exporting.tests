@@ -32,6 +32,15 @@ test "a file is replaced only after y" {
   expect (io.read_text("board-terrace.svg") == "hand-finished") == (answer != "y")
 }
 
+test "the suggested file is named after the viewpoint, and a typed name needs no .svg" {
+  var owner = after("nUpper Deck/East\r+3\rx")
+  expect owner.screen.contains("board-upper-deck-east.svg")
+  owner.export("\t{clear_field}sunrise\r")
+  expect owner.screen.contains("Wrote sunrise.svg, with 7 summits.")
+  owner.export("x\t{clear_field}sunrise.svg\r")
+  expect owner.screen.contains("Replace sunrise.svg?") and io.list_names(".") == ["sunrise.svg"]
+}
+
 test "an export can't replace the map, or leave the folder" {
   io.save("map.svg", "the map")
   var owner = after("")

@@ -195,3 +195,21 @@ test "a listed name with unseen marks at its ends belongs to the peak without th
   expect owner.app.map.peaks.map(peak => peak.names)
     == sample.ghorepani().peaks.map(peak => peak.names)
 }
+
+test "an import needs a file name" {
+  var owner = owner_of(sample.ghorepani())
+  owner.submit("i\r")
+  expect owner.screen.contains("File name can't be blank or have control characters.")
+}
+
+test "a zero-width space is dropped from the end of a file name, but not from a height" {
+  var owner = owner_of(sample.ghorepani())
+  io.save("peaks.csv", "{header},Pond,28.5,83.7,6000\u{200b}")
+  owner.submit("ipeaks.csv\u{200b}\r")
+  expect owner.screen.contains("Import a list") and owner.app.map == sample.ghorepani()
+  expect owner.screen.contains("Not imported: in row 2, the height")
+
+  io.save("peaks.csv", "{header},Pond,28.5,83.7,6000")
+  owner.submit("\r")
+  expect owner.screen.contains("Imported: 1 added, 0 moved, 0 unchanged, 0 off the map.")
+}

@@ -1,6 +1,7 @@
 import ./app { App }
-import ./driver { Driver, after, alt, alt_keys, escape }
+import ./driver { Driver, after, alt, alt_keys, delete, escape, page_down, page_up }
 import ./exporting { Export }
+import ./helpers { lodge_with }
 import ./sample
 
 test "Alt with a letter leaves a form open, and Esc closes it" {
@@ -51,4 +52,50 @@ test "Alt with a key doesn't say whether to replace a file" {
   owner.app.export = Export { stem: "board", shows_roofs: true, stage: :waiting }
   owner.press("")
   owner.expect_alt_to_do_no_more_than_edit()
+}
+
+test "d, e and m need something to be selected" {
+  idle = after(each("d", "e", "m"))
+  expect idle.screen.contains("Select something first, with Tab or the cursor.")
+  expect idle.app.map == sample.ghorepani()
+}
+
+test "a whole line can be selected, but not moved" {
+  var owner = after("\t ")
+  expect owner.screen.contains("Dhaulagiri Himal")
+  expect owner.screen.contains("A ridge with 9 points.")
+  owner.press("m")
+  expect owner.screen.contains("Move a line by its points. Put the cursor on one.")
+  expect owner.app.mode is :browsing and owner.app.map == sample.ghorepani()
+}
+
+test "on an empty map, the list, Tab and Space each say that there's nothing" {
+  var owner = Driver.new(lodge_with([]))
+  expect owner.screen.contains("No peaks yet. Press p.")
+  owner.press("\t")
+  expect owner.screen.contains("There are no peaks to look at. Press p to place one.")
+  owner.press("l ")
+  expect owner.screen.contains("There's nothing under the cursor.")
+}
+
+test "Page Up and Page Down step by 10 m, and undoing a Delete leaves that height" {
+  var owner = after("w{page_up}{page_up}{page_down}\r")
+  expect owner.screen.contains("From Terrace, 2,884 m")
+  owner.press("\t{delete}")
+  expect owner.screen.contains("Removed. Press u to undo.")
+  expect owner.app.map.peaks == sample.ghorepani().peaks[1..]
+  owner.press("u")
+  expect owner.screen.contains("Undone. Press U to redo.")
+  expect owner.app.map.peaks == sample.ghorepani().peaks
+  expect owner.screen.contains("From Terrace, 2,884 m")
+}
+
+test "while a ridge is drawn, Space needs a new place, and q, a, i and x do nothing" {
+  var owner = after("\tr ")
+  expect owner.screen.contains("Move the cursor to the next point first.")
+  for key in ["q", "a", "i", "x"] {
+    owner.press(key)
+    expect not owner.session.has_quit() and owner.app.question is none
+    expect owner.app.sketch().points.size == 1
+  }
 }

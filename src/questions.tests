@@ -51,6 +51,15 @@ test "the cursor can't be sent off the map" {
   expect after("g90\r500001\r").screen.contains("off the edge")
 }
 
+test "a bearing can be 360°, and no more" {
+  var owner = after("g361\r100\r")
+  expect owner.app.question?.form.problem
+    == "Bearing (°) must be a number from 0 to 360, with at most two decimals."
+  expect owner.screen.contains("Bearing (°) must be a number from 0 to 360")
+  owner.press("{clear_field}360\r")
+  expect owner.app.question is none and owner.app.chart.cursor == Place { east: 0, north: 10_000 }
+}
+
 test "e changes what's selected, and nothing else" {
   expect edited(:line(5), "e{clear_field}Spur\r") == sample_with(:rename_line(5, "Spur"))
   expect edited(:corner(5, 2), "e{clear_field}3000\r")

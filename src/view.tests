@@ -23,6 +23,15 @@ test "the view turns past north, and has a widest and a narrowest" {
   expect narrow.contains("facing 5°, 10° wide") and narrow.contains("1 visible, 0 hidden")
 }
 
+test "narrowing the narrowest view is refused, and adds nothing to undo" {
+  var reader = after("<".repeat(13))
+  expect reader.screen.contains("facing 5°, 10° wide") and not reader.screen.contains("A view is")
+  reader.press("<")
+  expect reader.screen.contains("A view is from 10° to 360° wide.")
+  reader.press("u")
+  expect reader.screen.contains("facing 5°, 20° wide")
+}
+
 test "a screen of any size can be drawn" (columns: u8, rows: u8) {
   expect Driver.new(sample.ghorepani(), (Int(columns), Int(rows))).screen.lines().size <= rows
 }
