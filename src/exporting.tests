@@ -2,7 +2,7 @@ import codec
 import sha256 { sha256 }
 import system { FakeDisk }
 import ./driver { Driver, after, clear_field, escape }
-import ./helpers { add_line, add_named_peak, add_peak, at, lodge_with }
+import ./helpers { add_line, add_named_peak, add_peak, at, board_of, survey_of }
 import ./sample
 import ./survey
 import ./svg_reader { all_but_land, color_at_foot, has_roof_color }
@@ -54,8 +54,7 @@ test "keys don't reach the map while it asks about replacing a file" {
   owner.export("x\r")
   owner.export("dvw}")
   owner.export("y")
-  untouched = after("").app
-  expect io.read_text("board-terrace.svg") == Board.new(untouched.map, untouched.panorama()).svg
+  expect io.read_text("board-terrace.svg") == board_of(sample.ghorepani())
 }
 
 test "an export can't take the file that a new map will be saved in" {
@@ -78,23 +77,26 @@ test "a clear board gets no warning" {
 }
 
 test "nor do three summits due north" {
-  var owner = Driver.new(lodge_with([
+  peaks = [
     add_peak("Near", at(0, 10_000, 4000)),
     add_peak("Middle", at(0, 20_000, 5500)),
     add_peak("Far", at(0, 30_000, 7500)),
-  ]))
+  ]
 
+  var owner = Driver.new(survey_of(peaks, terrace: 2870))
   owner.export("x\r")
   expect owner.message() == ["Wrote board-terrace.svg, with 3 summits."]
 }
 
 // The second only just shows over the first, so their dots overlap.
 fn overlapping(near: (Str, Str), far: (Str, Str)) -> survey.Survey {
-  lodge_with([
+  changes = [
     add_peak("Bystander", at(-9000, 10_000, 4000)),
     add_named_peak(near.0, near.1, at(0, 10_000, 4000)),
     add_named_peak(far.0, far.1, at(0, 20_000, 5180)),
-  ])
+  ]
+
+  survey_of(changes, terrace: 2870)
 }
 
 test "a crowded board is written, with a warning that names a pair until the next key" {
@@ -207,15 +209,16 @@ test "any other answer is refused, with nothing written and the title unchanged"
   expect io.list_names(".").is_empty() and owner.app.map.title == "Ghorepani Mountain View"
 }
 
-// The terrace is at 3,000 m, and the first two lines are the roofs.
+// The first two lines are the roofs.
 fn farmyard() -> survey.Survey {
-  lodge_with([
-    :set_viewpoint(0, survey.Viewpoint { name: "Terrace", spot: at(0, 0, 3000) }),
+  changes = [
     add_named_peak("Chuli", "Chuli", at(0, 20_000, 7000)),
     add_line(:roof, "Shed", [at(-5, 20, 3004), at(5, 20, 3004)]),
     add_line(:roof, "Barn", [at(15, 20, 3005), at(25, 20, 3005)]),
     add_line(:ridge, "Roof of the World", [at(-9000, 10_000, 4000), at(-5000, 10_000, 4200)]),
-  ])
+  ]
+
+  survey_of(changes, terrace: 3000)
 }
 
 test "every roof is left out, and a ridge stays whatever it's called" {

@@ -1,7 +1,9 @@
-// Short ways to build a map in a test. Lengths here are in meters.
+// Short ways to build a map in a test, and to look at it. Lengths here are in meters.
 import random
 import extra/tui { Frame, Style }
 import ./compass { Arc }
+import ./panorama { Panorama }
+import ./signboard { Board }
 import ./space { Spot, meter }
 import ./survey { Change, Kind, Line, Names, Peak, Survey, Viewpoint }
 
@@ -21,18 +23,20 @@ pub fn add_line(kind: Kind, name: Str, points: [Spot]) -> Change {
   :add_line(Line { kind, name: copy name, points: copy points })
 }
 
-// The terrace is at the origin, 2,000 m up.
-pub fn survey_of(changes: [Change], arc: Arc = Arc {}) -> Survey {
-  var map = Survey.new("Test Lodge", [Viewpoint { name: "Terrace", spot: at(0, 0, 2000), arc }])
+// The terrace is at the origin, and `terrace` is its height.
+pub fn survey_of(changes: [Change], arc: Arc = Arc {}, terrace: Int = 2000) -> Survey {
+  var map = Survey.new("Test Lodge", [Viewpoint { name: "Terrace", spot: at(0, 0, terrace), arc }])
   for change in changes { map.apply(change) }
   map
 }
 
-// The terrace is at the origin, 2,870 m up, as it is in the owner's reports.
-pub fn lodge_with(changes: [Change]) -> Survey {
-  survey_of(
-    [Change.set_viewpoint(0, Viewpoint { name: "Terrace", spot: at(0, 0, 2870) })] + changes
-  )
+// `viewpoint` is a position in the map's viewpoints, of which the terrace is the first.
+pub fn view_of(map: Survey, viewpoint: Size = 0) -> Panorama {
+  Panorama.new(map, map.viewpoints[viewpoint])
+}
+
+pub fn board_of(map: Survey, viewpoint: Size = 0, shows_roofs: Bool = true) -> Text {
+  Board.new(map, view_of(map, viewpoint), shows_roofs).svg
 }
 
 // Thirty peaks all round the terrace, in no order, and lines that hide some of them. No name is

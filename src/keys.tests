@@ -1,7 +1,7 @@
 import ./app { App }
 import ./driver { Driver, after, alt, alt_keys, delete, escape, page_down, page_up }
 import ./exporting { Export }
-import ./helpers { lodge_with }
+import ./helpers { survey_of }
 import ./sample
 
 test "Alt with a letter leaves a form open, and Esc closes it" {
@@ -70,7 +70,7 @@ test "a whole line can be selected, but not moved" {
 }
 
 test "on an empty map, the list, Tab and Space each say that there's nothing" {
-  var owner = Driver.new(lodge_with([]))
+  var owner = Driver.new(survey_of([], terrace: 2870))
   expect owner.screen.contains("No peaks yet. Press p.")
   owner.press("\t")
   expect owner.screen.contains("There are no peaks to look at. Press p to place one.")

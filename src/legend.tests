@@ -1,5 +1,5 @@
 import ./compass { Arc }
-import ./helpers { scattered }
+import ./helpers { scattered, view_of }
 
 test "however the list is scrolled, a row has one summit's number and names" (
   seed: u64,
@@ -7,7 +7,7 @@ test "however the list is scrolled, a row has one summit's number and names" (
   pick: u8,
 ) {
   map = scattered(seed, arc)
-  view = Panorama.new(map, map.viewpoints[0])
+  view = view_of(map)
   selected = view.sightings[pick % view.sightings.size]
   var frame = Frame.new((60, 7))
   draw(edit frame, map, view, selected.index)

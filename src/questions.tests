@@ -1,8 +1,9 @@
 import json
 import ./driver { Driver, after, clear_field, edited, escape, sample_with }
-import ./helpers { Strays, add_line, add_named_peak, add_peak, at, strays_text, survey_of }
+import ./helpers {
+  Strays, add_line, add_named_peak, add_peak, at, board_of, strays_text, survey_of,
+}
 import ./sample
-import ./signboard
 import ./storage
 import ./survey { Names, Survey }
 
@@ -111,7 +112,7 @@ test "correcting a single name leaves one name" {
     // It's on the skyline, in the list and in the status line.
     rows = reader.screen.lines().filter(row => row.contains("Lhotse"))
     expect rows.map(row => row.count("Lhotse")) == [1, 1, 1] and not rows[1].contains("/")
-    board = signboard.Board.new(map, reader.app.panorama()).svg
+    board = board_of(map)
     expect board.count("Lhotse") == 1 and not (board + reader.screen).contains("Lotse")
   }
 }

@@ -2,16 +2,15 @@ import random
 import extra/tui { Color, Frame }
 import ./compass
 import ./driver { Driver }
-import ./helpers { add_line, add_peak, at, cells_where, survey_of }
+import ./helpers { add_line, add_peak, at, board_of, cells_where, survey_of, view_of }
 import ./peak_list
 import ./sample
-import ./signboard { Board }
 import ./skyline
 import ./survey { Change, Viewpoint }
 import ./svg_reader { attribute, color_at_top, elements, number }
 
 fn straight_ahead(map: Survey) -> List<Surface> {
-  strip(map, Panorama.new(map, map.viewpoints[0]), 0.5).map(band => band.surface)
+  strip(map, view_of(map), 0.5).map(band => band.surface)
 }
 
 test "near things are painted below far ones, and cover those that they reach" {
@@ -29,8 +28,8 @@ test "near things are painted below far ones, and cover those that they reach" {
 
 test "in the sample, the hill sees two summits that the terrace doesn't" {
   map = sample.ghorepani()
-  expect Panorama.new(map, map.viewpoints[0]).labels.map(label => label.index) == [1, 2, 3, 4, 5, 6]
-  expect Panorama.new(map, map.viewpoints[1]).labels.size == 8
+  expect view_of(map).labels.map(label => label.index) == [1, 2, 3, 4, 5, 6]
+  expect view_of(map, 1).labels.size == 8
 }
 
 test "the picture and the labels agree on what's hidden" (seed: u64) {
@@ -41,7 +40,7 @@ test "the picture and the labels agree on what's hidden" (seed: u64) {
   )
   var map = survey_of(spots[..8].map(spot => add_peak("Any", spot)))
   map.apply(add_line(:ridge, "Zigzag", spots[8..]))
-  view = Panorama.new(map, map.viewpoints[0])
+  view = view_of(map)
   for sighting in view.sightings {
     if sighting.status is :out_of_view { continue }
     summit = sighting.offset
@@ -56,7 +55,7 @@ test "the picture and the labels agree on what's hidden" (seed: u64) {
 
 test "a roof right overhead fills the picture" {
   map = survey_of([add_line(:roof, "Porch", [at(-3, -7, 2003), at(6, 14, 2003)])])
-  view = Panorama.new(map, map.viewpoints[0])
+  view = view_of(map)
   for percent in 0..100 {
     expect strip(map, view, F64(percent) / 100.0).any(band => band.top > 89.0)
   }
@@ -64,14 +63,6 @@ test "a roof right overhead fills the picture" {
 
 const snow_colors: List<Text> = ["#fcfcff", "#ccd8ee"]
 const rock_colors: List<Text> = ["#909eb4", "#7e8aa6"]
-
-fn seen_from_height(terrace: Int, changes: [Change]) -> Survey {
-  survey_of(
-    [Change.set_viewpoint(0, Viewpoint { name: "Terrace", spot: at(0, 0, terrace) })] + changes
-  )
-}
-
-fn board_of(map: Survey) -> Text { Board.new(map, Panorama.new(map, map.viewpoints[0])).svg }
 
 fn land_colors(board: Str) -> List<Text> {
   elements(board, "polygon").map(shape => attribute(shape, "fill"))
@@ -83,7 +74,7 @@ fn nagarkot() -> Survey {
     ,Dhaulagiri,28.695,83.4875,8167
     ,Dorje Lakpa,28.174,85.779,6966
     """
-  var owner = Driver.new(seen_from_height(2175, []))
+  var owner = Driver.new(survey_of([], terrace: 2175))
   owner.press("a27.715\r85.521\r>")
   rows = peak_list.read(list, owner.app.anchor()).rows
   owner.app.map.after(rows.map(row => Change.add_peak(row.peak)))
@@ -102,7 +93,7 @@ test "from Nagarkot, Dhaulagiri and Dorje Lakpa are snow and rock on the board" 
 
 test "and so they are in the terminal" {
   map = nagarkot()
-  view = Panorama.new(map, map.viewpoints[0])
+  view = view_of(map)
   var frame = Frame.new((each(80..=200), each(10, 24)))
   skyline.draw(edit frame, map, view, none)
   expect label_columns(view, frame.columns).all(column => columns_with(frame, :snow).has(column))
@@ -117,13 +108,13 @@ fn columns_with(frame: Frame, wanted: Surface) -> List<Int> {
 
 test "a far peak that's above the snow line has snow" {
   spot = each(at(0, 110_000, 6000), at(0, 80_000, 5700), at(0, 160_000, 6993))
-  colors = land_colors(board_of(seen_from_height(2175, [add_peak("Far", spot)])))
+  colors = land_colors(board_of(survey_of([add_peak("Far", spot)], terrace: 2175)))
   expect colors.sorted() == (snow_colors + rock_colors).sorted()
 }
 
 test "one that's below it is a hill, near or far" {
   peak = add_peak("Low", at(0, each(20_000, 110_000), 5000))
-  expect land_colors(board_of(seen_from_height(2175, [peak]))) == ["#60828a", "#6c9092"]
+  expect land_colors(board_of(survey_of([peak], terrace: 2175))) == ["#60828a", "#6c9092"]
 }
 
 // These are in meters. The snow line is ragged, by less than 200 m either way.
@@ -142,12 +133,11 @@ test "snow starts at about 5,300 m at any distance, with rock below it" (
   north = space.rounded(F64(distance) * angle.cos())
   ends = [-1, 1].map(side => at(east + side * north / 50, north - side * east / 50, height))
   land = each(add_peak("Any", at(east, north, height)), add_line(:ridge, "Any", ends))
-  map = seen_from_height(terrace, [land])
-  view = Panorama.new(map, Viewpoint { ..map.viewpoints[0], arc: compass.Arc { facing } })
+  map = survey_of([land], compass.Arc { facing }, terrace)
 
   // This looks right at it, and finds the height above sea level of each band's top.
   off_center = (F64(east).atan2(F64(north)) - angle).sin().asin().to_degrees()
-  bands = strip(map, view, 0.5 + off_center / 120.0)
+  bands = strip(map, view_of(map), 0.5 + off_center / 120.0)
   away = F64(east).hypot(F64(north))
   sunk = away * away / (2.0 * 6_371_000.0) * 6.0 / 7.0
   tops = bands.map(band => F64(terrace) + 1.6 + sunk + away * band.top.to_radians().tan())
@@ -165,7 +155,7 @@ test "land at the snow line has the same snow near and far" {
   has_snow = [1000, 20_000, 160_000].map(scale => {
     spot = at(east * scale, north * scale, height)
     map = survey_of([add_peak("Any", spot)])
-    view = Panorama.new(map, map.viewpoints[0])
+    view = view_of(map)
     surfaces = strip(map, view, 0.5 + helpers.bearing_of(spot) / 120.0).map(band => band.surface)
     expect surfaces == [:rock, :snow] or not surfaces.has(:snow)
     surfaces.has(:snow)

@@ -1,17 +1,13 @@
 import random
 import ./compass { Arc }
 import ./helpers {
-  add_line, add_named_peak, add_peak, at, bearing_of, elevation_of, is_in_column, lodge_with,
-  scattered, spot_at, survey_of,
+  add_line, add_named_peak, add_peak, at, bearing_of, board_of, elevation_of, is_in_column,
+  scattered, spot_at, survey_of, view_of,
 }
 import ./sample
 import ./survey { Names }
 import ./svg_reader {
   all_but_land, attribute, content, elements, has_roof_color, number, points_of, sky,
-}
-
-fn board(map: Survey, viewpoint: Size = 0, shows_roofs: Bool = true) -> Text {
-  Board.new(map, Panorama.new(map, map.viewpoints[viewpoint]), shows_roofs).svg
 }
 
 // The lines of each summit's label, joined by bars.
@@ -23,7 +19,7 @@ fn captions(source: Str) -> List<Text> {
 }
 
 test "the terrace's board names just what it sees, from west of north to east of it" {
-  source = board(sample.ghorepani())
+  source = board_of(sample.ghorepani())
   expect captions(source) == [
     "धौलागिरी | Dhaulagiri | 8,167 m",
     "टुकुचे | Tukuche | 6,920 m",
@@ -32,24 +28,24 @@ test "the terrace's board names just what it sees, from west of north to east of
     "अन्नपूर्ण दक्षिण | Annapurna South | 7,219 m",
     "हिउँचुली | Hiunchuli | 6,441 m",
   ]
-  expect not source.contains("Fishtail") and board(sample.ghorepani(), 1).contains("Fishtail")
+  expect not source.contains("Fishtail") and board_of(sample.ghorepani(), 1).contains("Fishtail")
 }
 
 test "a leader ends at its summit's bearing" {
   // 45° is seven eighths of the way from 300° to 60°.
-  expect board(survey_of([add_peak("A", at(9001, 9000, 5000))]))
+  expect board_of(survey_of([add_peak("A", at(9001, 9000, 5000))]))
     .contains("<circle cx=\"{margin + 1400}\"")
 }
 
 test "a name can't add markup" {
-  source = board(survey_of([add_peak("<b>&", at(0, 9000, 5000))]))
+  source = board_of(survey_of([add_peak("<b>&", at(0, 9000, 5000))]))
   expect captions(source) == ["&lt;b&gt;&amp; Himal | Mount &lt;b&gt;&amp; | 5,000 m"]
 }
 
 test "a board holds any number of summits" {
   count = each(0, 1, 40)
   map = survey_of(List.filled_by(count, i => add_peak("{i}", at(i - 20, 9000, 5000))))
-  expect captions(board(map)) == List.filled_by(count, i => "{i} Himal | Mount {i} | 5,000 m")
+  expect captions(board_of(map)) == List.filled_by(count, i => "{i} Himal | Mount {i} | 5,000 m")
 }
 
 test "names run from left to right, and each one's leader ends on its own summit" (
@@ -57,7 +53,7 @@ test "names run from left to right, and each one's leader ends on its own summit
   arc: Arc,
 ) {
   map = scattered(seed, arc)
-  view = Panorama.new(map, map.viewpoints[0])
+  view = view_of(map)
   source = Board.new(map, view).svg
   (left, width) = (number(sky(source), "x"), number(sky(source), "width"))
   groups = source.split_text(`<g class="summit">`).list()[1..]
@@ -82,8 +78,8 @@ test "names run from left to right, and each one's leader ends on its own summit
 
 test "a single name is written once, right above its height and its leader" {
   spot = at(0, 9000, 5000)
-  one = board(survey_of([add_named_peak("Lhotse", "Lhotse", spot)]))
-  two = board(survey_of([add_named_peak("ल्होत्से", "Lhotse", spot)]))
+  one = board_of(survey_of([add_named_peak("Lhotse", "Lhotse", spot)]))
+  two = board_of(survey_of([add_named_peak("ल्होत्से", "Lhotse", spot)]))
   expect captions(one) == ["Lhotse | 5,000 m"]
   expect elements(one, "polyline") == elements(two, "polyline")
   expect elements(one, "text")[2..4].map(text => number(text, "y"))
@@ -91,7 +87,7 @@ test "a single name is written once, right above its height and its leader" {
 }
 
 test "each dot is on a painted summit" {
-  source = board(sample.ghorepani(), each(0, 1))
+  source = board_of(sample.ghorepani(), each(0, 1))
   outlines = elements(source, "polygon").flat_map(points_of)
   for dot in elements(source, "circle") {
     (x, y) = (F64(number(dot, "cx")), F64(number(dot, "cy")))
@@ -101,14 +97,14 @@ test "each dot is on a painted summit" {
 
 test "a higher summit is drawn higher, and stretched by no more than two" {
   (low, high) = (at(-3000, 9000, 2500), at(3000, 9000, 3500))
-  source = board(survey_of([add_peak("Low", low), add_peak("High", high)]))
+  source = board_of(survey_of([add_peak("Low", low), add_peak("High", high)]))
   dots = elements(source, "circle").map(dot => F64(number(dot, "cy")))
   true_scale = (elevation_of(high) - elevation_of(low)) * F64(number(sky(source), "width")) / 120.0
   expect true_scale <= dots[0] - dots[1] <= 2.0 * true_scale + 1.0
 }
 
 test "the compass scale reads true across north" {
-  source = board(survey_of([], Arc { facing: 10, width: 80 }))
+  source = board_of(survey_of([], Arc { facing: 10, width: 80 }))
   marks = elements(source, "text")[2..].map(text => "{content(text)} {number(text, "x") - margin}")
   expect marks == ["330° 0", "345° 300", "N 600", "15° 900", "30° 1200", "NE 1500"]
 }
@@ -119,7 +115,7 @@ test "the board grows to hold either name in full" {
   map.apply(
     :rename_peak(0, each(Names { local: long, visitor: "A" }, Names { local: "A", visitor: long }))
   )
-  source = board(map)
+  source = board_of(map)
   expect source.contains(">{long}<") and number(sky(source), "width") > long.size * name_size / 2
 }
 
@@ -144,7 +140,7 @@ fn has_merged_leaders(source: Str) -> Bool {
 
 test "a summit that shows above another has a leader of its own" {
   source =
-    board(survey_of([add_peak("Near", at(0, 6000, 2500)), add_peak("Far", at(0, 30_000, 7500))]))
+    board_of(survey_of([add_peak("Near", at(0, 6000, 2500)), add_peak("Far", at(0, 30_000, 7500))]))
   expect captions(source).size == 2 and not has_merged_leaders(source)
 }
 
@@ -154,7 +150,7 @@ test "however summits crowd, no two leaders run together" (asides: Asides) {
   // Each shows above the one before it, within a degree of north.
   peaks =
     List.filled_by(asides.size, i => add_peak("{i}", at(asides[i], 9000 + 100 * i, 3000 + 400 * i)))
-  source = board(survey_of(peaks, Arc { facing: each(0, 59, 301) }))
+  source = board_of(survey_of(peaks, Arc { facing: each(0, 59, 301) }))
   expect captions(source).size == asides.size and not has_merged_leaders(source)
 }
 
@@ -228,7 +224,7 @@ test "a leader keeps off the dots above its own, in the middle of the view and a
     [("Low", at(-35_600, 21_200, 5800)), ("High", at(-39_900, 24_100, 7500))],
   )
 
-  source = board(lodge_with(peaks.map(((name, spot)) => add_peak(name, spot))))
+  source = board_of(survey_of(peaks.map(((name, spot)) => add_peak(name, spot)), terrace: 2870))
   expect captions(source).map(caption => copy caption.cut(' ').0) == peaks.map(peak => peak.0)
   expect clashes(source) == []
 }
@@ -236,7 +232,7 @@ test "a leader keeps off the dots above its own, in the middle of the view and a
 test "leaders from long names don't run together on their way to the picture" {
   name = "Annapurna Dakshin, above the Sanctuary"
   spots = [at(-8600, 5000, 4000), at(-17_200, 10_000, 5500), at(-25_800, 15_000, 7500)]
-  expect clashes(board(lodge_with(spots.map(spot => add_peak(name, spot))))) == []
+  expect clashes(board_of(survey_of(spots.map(spot => add_peak(name, spot)), terrace: 2870))) == []
 }
 
 // A view with a summit at each of these bearings, which are in thousandths of the way across it.
@@ -255,7 +251,7 @@ fn stacked(edit rng: random.Rng, arc: Arc, places: [F64]) -> Survey {
 }
 
 fn expect_clear_if_a_dot_fits_between(map: Survey) {
-  source = board(map)
+  source = board_of(map)
   dots = dots_of(source)
   expect dots.size == map.peaks.size
   for i, (x, y) in dots {
@@ -293,7 +289,7 @@ test "a board is called crowded just when ink touches, and the pair that's named
     reach = 40.0 * rng.float()
     places = List.filled_by(2 + rng.below(6), _ => start + reach * rng.float())
     map = stacked(edit rng, arc, places)
-    view = Panorama.new(map, map.viewpoints[0])
+    view = view_of(map)
     made = Board.new(map, view)
     touching = clashes(made.svg).map(((left, right)) => Clash {
       left: view.labels[left].peak.names,
@@ -312,23 +308,23 @@ test "without roofs, the land is that of a map with none, and the rest of the bo
   var map = scattered(seed, arc)
   ends = [-4.0, 4.0].map(turn => spot_at(F64(arc.facing) + turn, 6.0, 30.0))
   map.apply(add_line(:roof, "Straight ahead", ends))
-  (usual, roofless) = (board(map), board(map, shows_roofs: false))
+  (usual, roofless) = (board_of(map), board_of(map, shows_roofs: false))
   expect (roofless != usual) == has_roof_color(usual)
   expect all_but_land(roofless) == all_but_land(usual)
 
   while map.lines.find_where(line => line.kind is :roof) is some(i) { map.apply(:remove_line(i)) }
-  expect elements(roofless, "polygon") == elements(board(map), "polygon")
+  expect elements(roofless, "polygon") == elements(board_of(map), "polygon")
 }
 
 test "a roof that's wholly behind a ridge makes no difference" {
   // This map has a ridge a few meters north of the terrace.
   var map = scattered(120, Arc { facing: 0, width: 10 })
   map.apply(add_line(:roof, "Straight ahead", [-4.0, 4.0].map(turn => spot_at(turn, 6.0, 30.0))))
-  expect board(map, shows_roofs: false) == board(map)
+  expect board_of(map, shows_roofs: false) == board_of(map)
 }
 
 test "a summit behind a roof isn't named, even if the roof is left out" {
-  roofless = board(sample.ghorepani(), shows_roofs: false)
+  roofless = board_of(sample.ghorepani(), shows_roofs: false)
   expect captions(roofless).size == 6 and not roofless.contains("Gurja")
 }
 
@@ -336,7 +332,7 @@ test "a roof right overhead is left out too, and still hides every name" {
   open_air = survey_of([add_peak("A", at(0, 9000, 5000))])
   var map = copy open_air
   map.apply(add_line(:roof, "Porch", [at(-3, -7, 2003), at(6, 14, 2003)]))
-  roofless = board(map, shows_roofs: false)
-  expect elements(roofless, "polygon") == elements(board(open_air), "polygon")
+  roofless = board_of(map, shows_roofs: false)
+  expect elements(roofless, "polygon") == elements(board_of(open_air), "polygon")
   expect captions(roofless) == []
 }

@@ -1,13 +1,13 @@
 import ./helpers {
   add_line, add_named_peak, add_peak, at, bearing_of, cells_where, elevation_of, is_in_column,
-  scattered, survey_of,
+  scattered, survey_of, view_of,
 }
 import ./sample
 import ./survey { Peak }
 
 fn picture(map: Survey, viewpoint: Size, size: (Int, Int), selected: Size? = none) -> Text {
   var frame = Frame.new(size)
-  draw(edit frame, map, Panorama.new(map, map.viewpoints[viewpoint]), selected)
+  draw(edit frame, map, view_of(map, viewpoint), selected)
   frame.text()
 }
 
@@ -113,7 +113,7 @@ fn expect_true_names(text: Str, view: Panorama, peak: Peak, columns: Int) {
 
 test "names lead down to one pin, which is on their own summit" (seed: u64, arc: Arc) {
   (map, columns, rows) = (scattered(seed, arc), each(80, 200), each(9, 24))
-  view = Panorama.new(map, map.viewpoints[0])
+  view = view_of(map)
   text = picture(map, 0, (columns, rows))
   for peak in map.peaks { expect_true_names(text, view, peak, columns) }
 }
@@ -125,14 +125,14 @@ test "so do single names, among double ones" (seed: u64, arc: Arc) {
     map.apply(:rename_peak(i, survey.Names { local: name, visitor: name }))
   }
 
-  (view, columns) = (Panorama.new(map, map.viewpoints[0]), each(80, 200))
+  (view, columns) = (view_of(map), each(80, 200))
   text = picture(map, 0, (columns, each(9, 24)))
   for peak in map.peaks { expect_true_names(text, view, peak, columns) }
 }
 
 test "a summit whose names read true keeps them so when it's selected" (seed: u64, arc: Arc) {
   (map, columns, rows) = (scattered(seed, arc), 80, each(10, 20))
-  view = Panorama.new(map, map.viewpoints[0])
+  view = view_of(map)
   unselected = picture(map, 0, (columns, rows))
   for label in view.labels {
     text = picture(map, 0, (columns, rows), label.index)
@@ -175,7 +175,7 @@ test "a hidden summit is marked where it would be, and only what hides it turns 
     add_line(:ridge, "Culprit", [at(500, 1000, 2300), at(1000, 1000, 2300)]),
   ])
 
-  (view, selected) = (Panorama.new(map, map.viewpoints[0]), each(true, false))
+  (view, selected) = (view_of(map), each(true, false))
   var frame = Frame.new((120, 13))
   draw(edit frame, map, view, if selected { 0 } else { none })
   red = cells_where(frame, style => style.color == paint.obstruction_color).map(place => place.0)
@@ -210,7 +210,7 @@ test "whichever hidden summit is marked, the visible ones read as they should" (
   arc: Arc,
 ) {
   (map, columns, rows) = (scattered(seed, arc), 80, each(10, 20))
-  view = Panorama.new(map, map.viewpoints[0])
+  view = view_of(map)
   pins = picture(map, 0, (columns, rows)).char_list().filter(is_pin)
   for hidden in view.sightings.filter(sighting => sighting.status is :hidden(_)) {
     text = picture(map, 0, (columns, rows), hidden.index)

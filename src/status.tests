@@ -1,4 +1,4 @@
-import ./helpers { add_line, add_named_peak, add_peak, at, survey_of }
+import ./helpers { add_line, add_named_peak, add_peak, at, survey_of, view_of }
 
 test "only a labeled summit is called visible, and a hidden one names its own obstruction" {
   map = survey_of([
@@ -11,7 +11,7 @@ test "only a labeled summit is called visible, and a hidden one names its own ob
     add_line(:roof, "Shed", [at(5, 10, 2005), at(15, 10, 2005)]),
   ])
 
-  view = Panorama.new(map, map.viewpoints[0])
+  view = view_of(map)
   expect List.filled_by(5, i => describe(map, view, :peak(i)).1) == [
     "Outside this view. Turn with , and .",
     "The viewpoint is right on it.",
@@ -27,7 +27,7 @@ test "a single name is given once, for the summit and for what it hides" {
     add_peak("Behind", at(0, 10_000, 4000)),
   ])
 
-  view = Panorama.new(map, map.viewpoints[0])
+  view = view_of(map)
   expect describe(map, view, :peak(0)).0 == "▲ Lhotse, 4,000 m"
   expect describe(map, view, :peak(1)).1.starts_with("Hidden by Lhotse, 5.0 km away")
 }
