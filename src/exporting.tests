@@ -5,7 +5,7 @@ import ./driver { Driver, after, clear_field, escape }
 import ./helpers { add_line, add_named_peak, add_peak, at, board_of, survey_of }
 import ./sample
 import ./survey
-import ./svg_reader { all_but_land, color_at_foot, has_roof_color }
+import ./svg_reader { all_but_land, color_at_foot, far_hill, has_roof_color, hill, rock, roof }
 
 with Fs, Disk, FileInfo, FileControl = FakeDisk.new()
 
@@ -163,7 +163,8 @@ test "with no, the hills show where the roof was, and the rest of the board stay
   expect not has_roof_color(roofless) and all_but_land(roofless) == all_but_land(usual)
 
   // This column is at 300°, where the Myagdi hills are the nearest land.
-  expect color_at_foot(usual, 117) == "#96662c" and color_at_foot(roofless, 117) == "#60828a"
+  expect color_at_foot(usual, 117) == roof.shaded
+    and color_at_foot(roofless, 117) == far_hill.shaded
 }
 
 test "yes and no can be a letter, in any case, with spaces around" {
@@ -229,10 +230,10 @@ test "every roof is left out, and a ridge stays whatever it's called" {
   expect not has_roof_color(roofless)
 
   // Chuli is behind the shed, and there's only sky behind the barn.
-  expect color_at_foot(usual, 850) == "#96662c" and color_at_foot(roofless, 850) == "#7e8aa6"
-  expect color_at_foot(usual, 1460) == "#96662c" and color_at_foot(roofless, 1460) is none
+  expect color_at_foot(usual, 850) == roof.shaded and color_at_foot(roofless, 850) == rock.shaded
+  expect color_at_foot(usual, 1460) == roof.shaded and color_at_foot(roofless, 1460) is none
 
-  [ridge] = usual.lines().filter(line => line.contains("#4e7c5c")) else panic("there's one hill")
+  [ridge] = usual.lines().filter(line => line.contains(hill.shaded)) else panic("there's one hill")
   expect roofless.contains(ridge)
 }
 

@@ -66,6 +66,9 @@ fn somewhere(edit rng: random.Rng, reach: Int, height: Int) -> Spot {
   at(rng.below(2 * reach) - reach, rng.below(2 * reach) - reach, height)
 }
 
+// The first row of a list of peaks.
+pub const header = "local,visitor,latitude,longitude,height\n"
+
 // What a name that's copied from the web can have at its ends.
 pub type Stray = space | no_break_space | zero_width_space | left_to_right | right_to_left
 pub type Strays = List<Stray> where it.size <= 4
@@ -87,22 +90,24 @@ pub fn cells_where(frame: Frame, is_wanted: fn(Style) -> Bool) -> List<(Int, Int
   cells
 }
 
-// The rest is plain trigonometry from the terrace, which shares no code with the program.
+// The rest is plain trigonometry from a terrace at 2,000 m, which shares no code with the program.
 pub fn bearing_of(spot: Spot) -> F64 { F64(spot.east).atan2(F64(spot.north)).to_degrees() }
+
+// How far the Earth's curve sinks something at this distance, less a seventh for refraction.
+pub fn sinking(distance: F64) -> F64 { distance * distance / (2.0 * 6_371_000.0) * 6.0 / 7.0 }
 
 pub fn elevation_of(spot: Spot) -> F64 {
   distance = F64(spot.east).hypot(F64(spot.north)) / 100.0
-  sunk = distance * distance / (2.0 * 6_371_000.0) * 6.0 / 7.0
-  (F64(spot.height) / 100.0 - 2001.6 - sunk).atan2(distance).to_degrees()
+  (F64(spot.height) / 100.0 - 2001.6 - sinking(distance)).atan2(distance).to_degrees()
 }
 
 // The spot that's seen at this bearing and elevation, rounded to the centimeter as `g` does.
 pub fn spot_at(bearing: F64, elevation: F64, distance: F64) -> Spot {
-  sunk = distance * distance / (2.0 * 6_371_000.0) * 6.0 / 7.0
+  height = 2001.6 + sinking(distance) + distance * elevation.to_radians().tan()
   Spot {
     east: space.rounded(100.0 * distance * bearing.to_radians().sin()),
     north: space.rounded(100.0 * distance * bearing.to_radians().cos()),
-    height: space.rounded(100.0 * (2001.6 + sunk + distance * elevation.to_radians().tan())),
+    height: space.rounded(100.0 * height),
   }
 }
 

@@ -1,6 +1,7 @@
 import system { FakeDisk }
 import ./chart { place_of }
 import ./driver { Driver, clear_field, escape }
+import ./helpers { header }
 import ./sample
 import ./space { Spot }
 import ./survey { Peak, Survey }
@@ -17,8 +18,6 @@ const atlas = "\u{feff}"
     K2,,8611,35.8825,76.5133,
 
     """.replace("\n", "\r\n")
-
-const header = "local,visitor,latitude,longitude,height\n"
 
 fn owner_of(map: Survey) -> Driver { Driver.new(map, (80, 24)) }
 
@@ -166,7 +165,7 @@ test "a file that can't be read is refused, and its name can be mended" {
   expect owner.screen.contains("Imported: 2 added")
 }
 
-const header_with_source = "local,visitor,latitude,longitude,height,source\n"
+const header_with_source = header.trim() + ",source\n"
 
 test "a height with a comma and no quotes is refused, even if its row ends in a blank cell" {
   list = each(

@@ -4,6 +4,8 @@ import system { FakeDisk, FakeEnv, FakeLog, FakeStdin, FakeStdout }
 import tasks
 import unix { FakeTerminal }
 import ./driver
+import ./helpers { header }
+import ./svg_reader { has_roof_color }
 
 with Env = FakeEnv.new(),
   Fs, Disk, FileInfo, FileControl = FakeDisk.new(),
@@ -135,7 +137,7 @@ test "an empty map begins by asking how high the terrace is"
 
 test "an import is saved, and the keys typed right after it reach the map" {
   run_as_written()
-  io.save("peaks.csv", "local,visitor,latitude,longitude,height\nSeto,,28.5,83.7,6000")
+  io.save("peaks.csv", "{header}Seto,,28.5,83.7,6000")
   Stdin.after(1s, "ipeaks.csv\r.q")
   expect main() == 0 and saved_facing() == 10
   map = open("lodge.json", true).app.map
@@ -199,7 +201,7 @@ test "leaving the roofs out doesn't change the map's file" {
   Stdin.after(3s, "x\t\t\x15no\r")
   Stdin.after(5s, "q")
   run_as_written()
-  expect main() == 0 and not io.read_text("board-terrace.svg").contains("#96662c")
+  expect main() == 0 and not has_roof_color(io.read_text("board-terrace.svg"))
   expect io.read_text("lodge.json") == storage.to_json(driver.after("w]\r").app.map)
 }
 

@@ -1,8 +1,6 @@
-import ./helpers { Strays, strays_text }
+import ./helpers { Strays, header, strays_text }
 import ./sample
 import ./survey { Names }
-
-const header = "local,visitor,latitude,longitude,height\n"
 
 fn on_sample(text: Str) -> PeakList {
   read(text, sample.ghorepani().anchor else panic("the sample is anchored"))

@@ -2,12 +2,14 @@ import random
 import extra/tui { Color, Frame }
 import ./compass
 import ./driver { Driver }
-import ./helpers { add_line, add_peak, at, board_of, cells_where, survey_of, view_of }
+import ./helpers {
+  add_line, add_peak, at, board_of, cells_where, header, sinking, survey_of, view_of,
+}
 import ./peak_list
 import ./sample
 import ./skyline
 import ./survey { Change, Viewpoint }
-import ./svg_reader { attribute, color_at_top, elements, number }
+import ./svg_reader { attribute, color_at_top, elements, far_hill, land_colors, number, rock, snow }
 
 fn straight_ahead(map: Survey) -> List<Surface> {
   strip(map, view_of(map), 0.5).map(band => band.surface)
@@ -61,19 +63,8 @@ test "a roof right overhead fills the picture" {
   }
 }
 
-const snow_colors: List<Text> = ["#fcfcff", "#ccd8ee"]
-const rock_colors: List<Text> = ["#909eb4", "#7e8aa6"]
-
-fn land_colors(board: Str) -> List<Text> {
-  elements(board, "polygon").map(shape => attribute(shape, "fill"))
-}
-
 fn nagarkot() -> Survey {
-  list = """
-    local,visitor,latitude,longitude,height
-    ,Dhaulagiri,28.695,83.4875,8167
-    ,Dorje Lakpa,28.174,85.779,6966
-    """
+  list = "{header},Dhaulagiri,28.695,83.4875,8167\n,Dorje Lakpa,28.174,85.779,6966"
   var owner = Driver.new(survey_of([], terrace: 2175))
   owner.press("a27.715\r85.521\r>")
   rows = peak_list.read(list, owner.app.anchor()).rows
@@ -85,10 +76,10 @@ test "from Nagarkot, Dhaulagiri and Dorje Lakpa are snow and rock on the board" 
   expect elements(board, "polyline").map(leader => attribute(leader, "points"))
     == ["179,362 179,368 111,400 111,528 111,548", "1184,267 1184,368 1184,400 1184,430 1184,450"]
   for dot in elements(board, "circle") {
-    expect snow_colors.has(color_at_top(board, number(dot, "cx")) else "sky")
+    expect snow.has(color_at_top(board, number(dot, "cx")) else "sky")
   }
 
-  expect land_colors(board).all(color => snow_colors.has(color) or rock_colors.has(color))
+  expect land_colors(board).all(color => snow.has(color) or rock.has(color))
 }
 
 test "and so they are in the terminal" {
@@ -109,12 +100,13 @@ fn columns_with(frame: Frame, wanted: Surface) -> List<Int> {
 test "a far peak that's above the snow line has snow" {
   spot = each(at(0, 110_000, 6000), at(0, 80_000, 5700), at(0, 160_000, 6993))
   colors = land_colors(board_of(survey_of([add_peak("Far", spot)], terrace: 2175)))
-  expect colors.sorted() == (snow_colors + rock_colors).sorted()
+  expect colors.sorted() == [snow.sunny, snow.shaded, rock.sunny, rock.shaded].sorted()
 }
 
 test "one that's below it is a hill, near or far" {
   peak = add_peak("Low", at(0, each(20_000, 110_000), 5000))
-  expect land_colors(board_of(survey_of([peak], terrace: 2175))) == ["#60828a", "#6c9092"]
+  expect land_colors(board_of(survey_of([peak], terrace: 2175)))
+    == [far_hill.shaded, far_hill.sunny]
 }
 
 // These are in meters. The snow line is ragged, by less than 200 m either way.
@@ -139,8 +131,7 @@ test "snow starts at about 5,300 m at any distance, with rock below it" (
   off_center = (F64(east).atan2(F64(north)) - angle).sin().asin().to_degrees()
   bands = strip(map, view_of(map), 0.5 + off_center / 120.0)
   away = F64(east).hypot(F64(north))
-  sunk = away * away / (2.0 * 6_371_000.0) * 6.0 / 7.0
-  tops = bands.map(band => F64(terrace) + 1.6 + sunk + away * band.top.to_radians().tan())
+  tops = bands.map(band => F64(terrace) + 1.6 + sinking(away) + away * band.top.to_radians().tan())
 
   match bands.map(band => band.surface) {
     [:rock, :snow] => expect 5100.0 < tops[0] < 5500.0 and height > 5300

@@ -7,15 +7,8 @@ import ./helpers {
 import ./sample
 import ./survey { Names }
 import ./svg_reader {
-  all_but_land, attribute, content, elements, has_roof_color, number, points_of, sky,
-}
-
-// The lines of each summit's label, joined by bars.
-fn captions(source: Str) -> List<Text> {
-  source.split_text(`<g class="summit">`).list()[1..].map(group => {
-    texts = group.lines().filter_map(line => line.strip_suffix("</text>"))
-    texts.map(line => line.cut('>').1 else panic("a tag ends")).join(" | ")
-  })
+  all_but_land, attribute, captions, content, dots_of, elements, has_roof_color, number, points_of,
+  sky, summit_groups,
 }
 
 test "the terrace's board names just what it sees, from west of north to east of it" {
@@ -56,7 +49,7 @@ test "names run from left to right, and each one's leader ends on its own summit
   view = view_of(map)
   source = Board.new(map, view).svg
   (left, width) = (number(sky(source), "x"), number(sky(source), "width"))
-  groups = source.split_text(`<g class="summit">`).list()[1..]
+  groups = summit_groups(source)
   expect groups.size == view.labels.size and source.count("Mount") == view.labels.size
 
   var last_x = left
@@ -89,8 +82,7 @@ test "a single name is written once, right above its height and its leader" {
 test "each dot is on a painted summit" {
   source = board_of(sample.ghorepani(), each(0, 1))
   outlines = elements(source, "polygon").flat_map(points_of)
-  for dot in elements(source, "circle") {
-    (x, y) = (F64(number(dot, "cx")), F64(number(dot, "cy")))
+  for (x, y) in dots_of(source) {
     expect outlines.any(point => point.0 == x and (point.1 - y).abs() < 2.0)
   }
 }
@@ -98,7 +90,7 @@ test "each dot is on a painted summit" {
 test "a higher summit is drawn higher, and stretched by no more than two" {
   (low, high) = (at(-3000, 9000, 2500), at(3000, 9000, 3500))
   source = board_of(survey_of([add_peak("Low", low), add_peak("High", high)]))
-  dots = elements(source, "circle").map(dot => F64(number(dot, "cy")))
+  dots = dots_of(source).map(dot => dot.1)
   true_scale = (elevation_of(high) - elevation_of(low)) * F64(number(sky(source), "width")) / 120.0
   expect true_scale <= dots[0] - dots[1] <= 2.0 * true_scale + 1.0
 }
@@ -154,9 +146,9 @@ test "however summits crowd, no two leaders run together" (asides: Asides) {
   expect captions(source).size == asides.size and not has_merged_leaders(source)
 }
 
-type Place = (F64, F64)
+type Position = (F64, F64)
 
-fn distance_to_piece(place: Place, from: Place, to: Place) -> F64 {
+fn distance_to_piece(place: Position, from: Position, to: Position) -> F64 {
   (run, fall) = (to.0 - from.0, to.1 - from.1)
   (across, down) = (place.0 - from.0, place.1 - from.1)
   if from == to { return across.hypot(down) }
@@ -164,7 +156,7 @@ fn distance_to_piece(place: Place, from: Place, to: Place) -> F64 {
   (across - along * run).hypot(down - along * fall)
 }
 
-fn is_within(reach: F64, place: Place, line: [Place]) -> Bool {
+fn is_within(reach: F64, place: Position, line: [Position]) -> Bool {
   for i in 1..line.size {
     if distance_to_piece(place, line[i - 1], line[i]) <= reach + 1e-9 { return true }
   }
@@ -173,7 +165,7 @@ fn is_within(reach: F64, place: Place, line: [Place]) -> Bool {
 }
 
 // Leaders only go down, so this finds two that have changed places by the time either one bends.
-fn ends_up_right_of(line: [Place], other: [Place]) -> Bool {
+fn ends_up_right_of(line: [Position], other: [Position]) -> Bool {
   for i in 1..other.size {
     (from, to) = (other[i - 1], other[i])
     for (x, y) in line {
@@ -184,10 +176,6 @@ fn ends_up_right_of(line: [Place], other: [Place]) -> Bool {
   }
 
   false
-}
-
-fn dots_of(source: Str) -> List<Place> {
-  elements(source, "circle").map(circle => (F64(number(circle, "cx")), F64(number(circle, "cy"))))
 }
 
 // The pairs of summits whose ink touches, measured from the SVG with none of the program's code.

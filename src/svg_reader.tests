@@ -1,5 +1,17 @@
 // Reads a signboard's SVG back, with none of the program's code.
 
+// The colors that land should have. They're written out here, and not taken from scenery.stet, so
+// that a slip there fails a test.
+pub data Shades { sunny: Text, shaded: Text }
+
+pub const roof = Shades { sunny: "#ba8448", shaded: "#96662c" }
+pub const hill = Shades { sunny: "#5c8c64", shaded: "#4e7c5c" }
+pub const far_hill = Shades { sunny: "#6c9092", shaded: "#60828a" }
+pub const rock = Shades { sunny: "#909eb4", shaded: "#7e8aa6" }
+pub const snow = Shades { sunny: "#fcfcff", shaded: "#ccd8ee" }
+
+pub fn Shades.has(self, color: Str) -> Bool { color == @sunny or color == @shaded }
+
 // Each element is on a line of its own.
 pub fn elements(source: Str, tag: Str) -> List<Str> {
   source.lines().filter(line => line.starts_with("<{tag} "))
@@ -25,6 +37,27 @@ pub fn points_of(element: Str) -> List<(F64, F64)> {
 
 pub fn sky(source: Str) -> Text { elements(source, "rect")[1] }
 
+// Each summit's names, height, leader and dot.
+pub fn summit_groups(source: Str) -> List<Str> {
+  source.split_text(`<g class="summit">`).list()[1..]
+}
+
+// The lines of each summit's label, joined by bars.
+pub fn captions(source: Str) -> List<Text> {
+  summit_groups(source).map(group => {
+    texts = group.lines().filter_map(line => line.strip_suffix("</text>"))
+    texts.map(line => line.cut('>').1 else panic("a tag ends")).join(" | ")
+  })
+}
+
+pub fn dots_of(source: Str) -> List<(F64, F64)> {
+  elements(source, "circle").map(circle => (F64(number(circle, "cx")), F64(number(circle, "cy"))))
+}
+
+pub fn land_colors(source: Str) -> List<Text> {
+  elements(source, "polygon").map(shape => attribute(shape, "fill"))
+}
+
 pub fn all_but_land(source: Str) -> List<Str> {
   source.lines().filter(line => not line.starts_with("<polygon "))
 }
@@ -48,5 +81,5 @@ pub fn color_at_top(source: Str, x: Int) -> Text? {
 }
 
 pub fn has_roof_color(source: Str) -> Bool {
-  source.contains("#ba8448") or source.contains("#96662c")
+  source.contains(roof.sunny) or source.contains(roof.shaded)
 }
