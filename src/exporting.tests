@@ -76,7 +76,7 @@ test "a clear board gets no warning" {
   expect owner.message() == ["Wrote board-terrace.svg, with 6 summits."]
 }
 
-test "nor do three summits due north" {
+test "three summits due north get no warning" {
   peaks = [
     add_peak("Near", at(0, 10_000, 4000)),
     add_peak("Middle", at(0, 20_000, 5500)),
@@ -155,7 +155,7 @@ test "Roofs starts at yes, and Enter writes the usual board" {
     == "2fb6aec6cee6593c8646f663965d4215283e275f3479bf8d75bdf6f8712c97a5"
 }
 
-test "with no, the hills show where the roof was, and the rest of the board stays" {
+test "with Roofs at no, the hills show where the roof was, and the rest of the board stays" {
   var owner = raised_sample()
   usual = owner.take_board("yes")
   roofless = owner.take_board("no")
@@ -167,7 +167,7 @@ test "with no, the hills show where the roof was, and the rest of the board stay
     and color_at_foot(roofless, 117) == far_hill.shaded
 }
 
-test "yes and no can be a letter, in any case, with spaces around" {
+test "Roofs takes yes or no as a word or a letter, in any case, with spaces around" {
   (typed, meant) =
     each(("N", "no"), ("n", "no"), (" No ", "no"), ("Y", "yes"), ("y", "yes"), (" yES ", "yes"))
   var owner = raised_sample()
@@ -175,7 +175,7 @@ test "yes and no can be a letter, in any case, with spaces around" {
   expect board == owner.take_board(meant)
 }
 
-test "the choice is for one export, and leaves the screen and undo as they were" {
+test "the choice of Roofs is for one export, and leaves the screen and undo as they were" {
   var owner = raised_sample()
   owner.export(with_roofs("no"))
   owner.press("x")
@@ -200,7 +200,7 @@ test "y replaces a file with the board that was chosen" {
   }
 }
 
-test "any other answer is refused, with nothing written and the title unchanged" {
+test "Roofs refuses all but yes and no, with nothing written and the title unchanged" {
   var owner = raised_sample()
   typed = each("maybe", "", "  ", "ye", "nope", "n o")
   owner.export("x{clear_field}Our View\t\t{clear_field}{typed}\r")

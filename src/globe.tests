@@ -13,7 +13,7 @@ fn origin_at(latitude: Str, longitude: Str) -> Anchor {
   }
 }
 
-test "the owner's places are right to the centimeter" {
+test "places near Ghorepani are right to the centimeter" {
   terrace = origin_at("28.4", "83.7")
   expect terrace.place(typed("28.4", "83.7")) == Place { east: 0, north: 0 }
   expect terrace.place(typed("28.5", "83.7")) == Place { east: 0, north: 1_111_949 }

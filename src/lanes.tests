@@ -32,7 +32,7 @@ test "every pair with room for a dot between them is clear" {
   }
 }
 
-test "so is every stack of three, in any order, even if rounding puts it in two columns" {
+test "every stack of three is clear, in any order, even if rounding puts it in two columns" {
   (second, third) = each((0, 0), (0, 1), (1, 1))
   x = each_column(third)
   for high in [40, 400] {

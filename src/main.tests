@@ -39,7 +39,7 @@ test "the terminal is put back after SIGTERM" {
   expect Terminal.mode is :normal and Signals.exit_signal == :term
 }
 
-test "it says so if there's no terminal" {
+test "the program says so if there's no terminal" {
   Terminal.attached = false
   expect main() == 1 and Log.lines.any(line => line.contains("can't use the terminal"))
 }
@@ -205,7 +205,7 @@ test "leaving the roofs out doesn't change the map's file" {
   expect io.read_text("lodge.json") == storage.to_json(driver.after("w]\r").app.map)
 }
 
-test "the warning goes once the disk has room again" {
+test "the warning that the map isn't saved goes once the disk has room again" {
   var state = open("lodge.json", false), session = ui.Session.new((80, 24))
   state.app.turn(5)
   for free_bytes in [0, 1_000_000] {

@@ -58,7 +58,7 @@ test "a row doesn't fit a peak that the same import adds, until the next import"
   expect imported(listed, listed) fails _
 }
 
-// The ticket's rules, a row at a time. This returns none if the list is refused.
+// README.md's rules for importing, a row at a time. This returns none if the list is refused.
 fn model(peaks: [Peak], listed: [Peak]) -> List<Peak>? {
   var finished = copy peaks, names = Set<Text>(), taken = Set<Int>()
   for row in listed {

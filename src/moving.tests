@@ -21,7 +21,7 @@ test "a peak that's carried past others keeps its names and its ridge" {
   expect moved.app.panorama().sightings.map(sighting => sighting.index) == [0, 2, 3, 1, 4, 5, 6, 7]
 }
 
-test "Esc puts it back" {
+test "Esc puts back what's being carried" {
   app = after("\t\tmLL]{escape}").app
   expect app.preview() == sample.ghorepani() and app.chart.is_at_cursor(app.map.peaks[1].spot)
 }

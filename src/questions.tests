@@ -222,7 +222,7 @@ test "+ raises a viewpoint from its own ground, wherever the view is from" (rise
   expect owner.app.map == expected
 }
 
-test "in every other form, + is measured from where the view is" {
+test "+ is measured from where the view is, unless a viewpoint is being edited" {
   (standing, height) = each((0, 287_800), (1, 321_400))
   (go, other) = ("v".repeat(standing), Item.viewpoint(1 - standing))
   plus_4 = "{clear_field}+4\r"

@@ -82,7 +82,7 @@ test "from Nagarkot, Dhaulagiri and Dorje Lakpa are snow and rock on the board" 
   expect land_colors(board).all(color => snow.has(color) or rock.has(color))
 }
 
-test "and so they are in the terminal" {
+test "from Nagarkot, Dhaulagiri and Dorje Lakpa are snow and rock in the terminal" {
   map = nagarkot()
   view = view_of(map)
   var frame = Frame.new((each(80..=200), each(10, 24)))
@@ -103,7 +103,7 @@ test "a far peak that's above the snow line has snow" {
   expect colors.sorted() == [snow.sunny, snow.shaded, rock.sunny, rock.shaded].sorted()
 }
 
-test "one that's below it is a hill, near or far" {
+test "a peak that's below the snow line is a hill, near or far" {
   peak = add_peak("Low", at(0, each(20_000, 110_000), 5000))
   expect land_colors(board_of(survey_of([peak], terrace: 2175)))
     == [far_hill.shaded, far_hill.sunny]

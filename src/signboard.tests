@@ -260,7 +260,10 @@ test "two summits come out clear anywhere in the view, if a dot fits between" (
   }
 }
 
-test "so do three on one bearing, in whichever order rounding puts them" (seed: u64, arc: Arc) {
+test "three summits on one bearing come out clear, in whichever order rounding puts them" (
+  seed: u64,
+  arc: Arc,
+) {
   var rng = random.new(seed)
   for start in [0.1, 10.0, 490.0, 980.0, 994.9] {
     place = start + 5.0 * rng.float()

@@ -118,7 +118,7 @@ test "names lead down to one pin, which is on their own summit" (seed: u64, arc:
   for peak in map.peaks { expect_true_names(text, view, peak, columns) }
 }
 
-test "so do single names, among double ones" (seed: u64, arc: Arc) {
+test "single names among double ones lead down to their own pins" (seed: u64, arc: Arc) {
   var map = scattered(seed, arc)
   for i in 0..map.peaks.size by 2 {
     name = copy map.peaks[i].names.visitor
@@ -145,7 +145,7 @@ test "a summit whose names read true keeps them so when it's selected" (seed: u6
 }
 
 test "names don't sit on a neighbor's pin" {
-  // These were once written just above pins 2 and 3, with no leader to either.
+  // There's room for these just above pins 2 and 3, where they'd have no leader to either.
   text = picture(scattered(5, Arc { width: 50 }), 0, (80, 9))
   expect pins_under(text.lines(), "Mount Kad").size == text.count("Mount Kad")
 }

@@ -95,7 +95,7 @@ test "the cursor's latitude and longitude show whenever the map does" {
   expect reader.screen.contains("╰ 28.69500, 83.48750 ─")
 }
 
-test "they need an anchor, follow the cursor, and fit at their longest" {
+test "the latitude and longitude need an anchor, follow the cursor, and fit at their longest" {
   var reader = Driver.new(sample.empty(), (80, 24))
   expect not reader.screen.contains("╰ ")
   reader.press("a16.8S\r179.999E\r")
