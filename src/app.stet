@@ -1,5 +1,5 @@
 // The state of the editor, and what the user can do to it. It knows nothing of keys or files.
-import ./chart { Chart, Place, place_of }
+import ./chart { Chart }
 import ./compass { Arc }
 import ./drawing { Sketch }
 import ./exporting { Export }
@@ -8,7 +8,7 @@ import ./moving { Load }
 import ./panorama { Panorama }
 import ./questions { Question }
 import ./signboard { Clash }
-import ./space { Spot }
+import ./space { Place, Spot, place_of }
 import ./survey { Change, Survey, Viewpoint }
 
 // Something on the map, by its position in the survey's lists.

@@ -1,5 +1,5 @@
 // The part of the map that's on the screen, and the cursor on it. North is up.
-import ./space { Coordinate, Spot, map_reach }
+import ./space { Place, Spot, map_reach, place_of }
 
 // The width of a cell at each zoom, in centimeters. A cell is twice as tall as it is wide.
 const cell_widths = [
@@ -8,17 +8,6 @@ const cell_widths = [
 ]
 
 type Zoom = Size where it < cell_widths.size
-
-pub data Place { east: Coordinate, north: Coordinate }
-
-pub fn place_of(spot: Spot) -> Place { Place { east: spot.east, north: spot.north } }
-
-pub fn Place.toward(self, other: Place, fraction: F64) -> Place {
-  Place {
-    east: @east + space.rounded(F64(other.east - @east) * fraction),
-    north: @north + space.rounded(F64(other.north - @north) * fraction),
-  }
-}
 
 pub type Chart {
   pub readonly cursor: Place,

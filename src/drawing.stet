@@ -1,8 +1,7 @@
 // Drawing a ridge or a roof, a point at a time.
 import ./app { App }
-import ./chart { place_of }
 import ./questions { ask }
-import ./space { Spot, meter }
+import ./space { Spot, meter, place_of }
 import ./survey { Kind, Line, Name, Points }
 
 pub data Sketch { kind: Kind, points: List<Spot> = [] }

@@ -1,5 +1,4 @@
 import ./app { Item }
-import ./chart
 import ./driver { after, escape }
 import ./helpers { at }
 import ./sample
@@ -61,7 +60,7 @@ test "a ridge joins the peak or ridge that the cursor is exactly on, whatever is
   var editor = after("+++++++++").app
   ridges = editor.map.lines.filter(line => line.kind is :ridge)
   for spot in editor.map.peaks.map(peak => peak.spot) + ridges.flat_map(line => line.points) {
-    editor.put_cursor(chart.place_of(spot))
+    editor.put_cursor(place_of(spot))
     editor.selected = selected
     start(edit editor, :ridge)
     expect editor.sketch().points == [spot]

@@ -3,7 +3,7 @@ import unicode
 import ./angles
 import ./globe { Location }
 import ./measures { meters }
-import ./space { Coordinate, Height, Spot }
+import ./space { Height, Place, Spot }
 import ./survey { Name, Names, looks_blank }
 
 pub table Field | label: Str {
@@ -36,11 +36,11 @@ pub data Mistake { field: Field, message: Text }
 pub data NoName {}
 pub data Form { title: Text, entries: List<(Field, Text)>, problem: Text = "" }
 
-pub fn spot_entries(east: Coordinate, north: Coordinate, height: Height?) -> List<(Field, Text)> {
+pub fn spot_entries(place: Place, height: Height?) -> List<(Field, Text)> {
   [
     (:height, height.map(known => meters(known)) else ""),
-    (:east, meters(east)),
-    (:north, meters(north)),
+    (:east, meters(place.east)),
+    (:north, meters(place.north)),
   ]
 }
 

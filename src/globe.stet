@@ -1,8 +1,7 @@
 // Turns latitudes and longitudes into places on the map, and back.
 import json { Json }
 import ./angles { Latitude, Longitude, degree }
-import ./chart { Place }
-import ./space { Coordinate, kilometer, rounded }
+import ./space { Coordinate, Place, kilometer, rounded }
 
 const earth_radius = F64(6371 * kilometer)
 
@@ -21,6 +20,14 @@ pub Anchor is Json {
   longitude as "longitude_nanoarcseconds"
 }
 
+// Returns none if the location is on a pole.
+pub fn Anchor.of(place: Place, location: Location) -> Anchor? {
+  latitude = try OffPole.of(location.latitude)
+  Anchor { east: place.east, north: place.north, latitude, longitude: location.longitude }
+}
+
+fn Anchor.own_place(self) -> Place { Place { east: @east, north: @north } }
+
 // Returns the place at the location's great-circle distance and starting bearing from the anchor,
 // or none if that's off the map.
 pub fn Anchor.place(self, location: Location) -> Place? {
@@ -33,14 +40,12 @@ pub fn Anchor.place(self, location: Location) -> Place? {
   up = from.sin() * to.sin() + from.cos() * to.cos() * turn.cos()
 
   (distance, bearing) = (earth_radius * east.hypot(north).atan2(up), east.atan2(north))
-  Place {
-    east: try Coordinate.of(@east + rounded(distance * bearing.sin())),
-    north: try Coordinate.of(@north + rounded(distance * bearing.cos())),
-  }
+  @own_place().along(bearing, distance)
 }
 
 pub fn Anchor.location(self, place: Place) -> Location {
-  (across, along) = (F64(place.east - @east), F64(place.north - @north))
+  offset = @own_place().offset_to(place)
+  (across, along) = (F64(offset.east), F64(offset.north))
   (arc, bearing) = (across.hypot(along) / earth_radius, across.atan2(along))
   (east, north, up) = (arc.sin() * bearing.sin(), arc.sin() * bearing.cos(), arc.cos())
 

@@ -1,9 +1,8 @@
 import system { FakeDisk }
-import ./chart { place_of }
 import ./driver { Driver, clear_field, escape }
 import ./helpers { header }
 import ./sample
-import ./space { Spot }
+import ./space { Spot, place_of }
 import ./survey { Peak, Survey }
 
 with Fs, Disk, FileInfo, FileControl = FakeDisk.new()

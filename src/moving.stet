@@ -1,6 +1,6 @@
 // Picking something up and carrying it with the cursor. The map changes only when it's put down.
 import ./app { App, Item }
-import ./space { Height, Spot }
+import ./space { Height }
 import ./survey { Change, Viewpoint }
 
 pub data Load { item: Item, height: Height }
@@ -25,7 +25,7 @@ pub fn raise(edit app: App, load: Load, meters: Int) {
 
 // What putting it down at the cursor would do.
 pub fn change_for(app: App, load: Load) -> Change {
-  spot = Spot { east: app.chart.cursor.east, north: app.chart.cursor.north, height: load.height }
+  spot = app.chart.cursor.at_height(load.height)
   match load.item {
     :peak(index) => :move_peak(index, spot)
     :viewpoint(index) => :set_viewpoint(index, Viewpoint { ..app.map.viewpoints[index], spot })

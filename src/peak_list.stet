@@ -3,7 +3,6 @@ import csv
 import unicode
 import ./form { Field, Form, Mistake, NoName }
 import ./globe { Anchor }
-import ./space { Spot }
 import ./survey { Peak }
 
 table Column | field: Field {
@@ -98,7 +97,7 @@ fn read_peak(number: Size, values: [Text], anchor: Anchor) -> Peak? {
   }
 
   place = try anchor.place(location)
-  Peak { names, spot: Spot { east: place.east, north: place.north, height } }
+  Peak { names, spot: place.at_height(height) }
 }
 
 // The value is shortened, so that a long one can't push the reason off the screen.

@@ -1,5 +1,6 @@
 import ./helpers { Strays, header, strays_text }
 import ./sample
+import ./space { Spot }
 import ./survey { Names }
 
 fn on_sample(text: Str) -> PeakList {

@@ -1,11 +1,11 @@
 // Paints the map from above.
 import extra/tui { Color, Frame, Style }
 import ./app { App }
-import ./chart { Chart, Place, place_of }
+import ./chart { Chart }
 import ./measures
 import ./paint
 import ./panorama { Panorama }
-import ./space
+import ./space { Place, place_of }
 import ./survey { Survey }
 
 const view_edge_color = Color.numbered(240)

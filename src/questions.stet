@@ -1,11 +1,10 @@
 // The forms that the editor opens, and what their answers do.
 import ./app { App, Item }
-import ./chart { Place }
 import ./drawing
 import ./exporting { Export }
 import ./form { Form, Mistake, name_entries, spot_entries }
-import ./globe { Anchor, OffPole }
-import ./space { Coordinate, Spot }
+import ./globe { Anchor }
+import ./space { Place, Spot, place_of }
 import ./survey { Peak, Viewpoint }
 
 pub type Purpose =
@@ -27,7 +26,7 @@ pub fn ask(edit app: App, purpose: Purpose) {
 }
 
 fn form_for(app: App, purpose: Purpose) -> Form {
-  here = spot_entries(app.chart.cursor.east, app.chart.cursor.north, none)
+  here = spot_entries(app.chart.cursor, none)
   match purpose {
     :new_peak => Form {
       title: "New peak",
@@ -38,7 +37,7 @@ fn form_for(app: App, purpose: Purpose) -> Form {
       // A roof is often level, and a ridge hardly ever is.
       sketch = app.sketch()
       height = if sketch.kind is :roof { sketch.points.last()?.height } else { none }
-      entries = spot_entries(app.chart.cursor.east, app.chart.cursor.north, height)
+      entries = spot_entries(app.chart.cursor, height)
       Form { title: "Top of the {sketch.kind.name} here", entries }
     }
     :new_line => Form { title: "New {app.sketch().kind.name}", entries: [(:plain_name, "")] }
@@ -77,12 +76,13 @@ fn form_for(app: App, purpose: Purpose) -> Form {
 }
 
 fn with_spot(title: Str, names: List<(form.Field, Text)>, spot: Spot) -> Form {
-  Form { title, entries: names + spot_entries(spot.east, spot.north, spot.height) }
+  Form { title, entries: names + spot_entries(place_of(spot), spot.height) }
 }
 
 // Nothing on a new map looks right until the terrace has its real height.
 pub fn ask_for_first_viewpoint(edit app: App) {
-  entries = [(form.Field.plain_name, app.viewpoint().name)] + spot_entries(0, 0, none)
+  terrace = app.viewpoint()
+  entries = [(form.Field.plain_name, terrace.name)] + spot_entries(place_of(terrace.spot), none)
   app.question = Question {
     purpose: :revise(:viewpoint(0)),
     form: Form { title: "Where do guests stand?", entries },
@@ -104,7 +104,7 @@ pub fn answer(edit app: App, question: Question) {
     }
     :new_point => {
       spot = filled.spot(ground)
-      app.put_cursor(chart.place_of(spot))
+      app.put_cursor(place_of(spot))
       drawing.add_point(edit app, spot)
     }
     :new_line => drawing.finish(edit app, filled.name(:plain_name))
@@ -164,11 +164,8 @@ fn revised(viewpoint: Viewpoint, filled: Form) -> Viewpoint {
 fn destination(from: Spot, filled: Form) -> Place {
   angle = (F64(filled.number(:bearing, 0, 360 * 100)) / 100.0).to_radians()
   distance = F64(filled.number(:distance, 0, 3 * space.map_reach))
-  off_the_map = Mistake { field: :distance, message: "leads off the edge of the map" }
-  Place {
-    east: Coordinate.of(from.east + space.rounded(distance * angle.sin())) else fail off_the_map,
-    north: Coordinate.of(from.north + space.rounded(distance * angle.cos())) else fail off_the_map,
-  }
+  place_of(from).along(angle, distance)
+    else fail Mistake { field: :distance, message: "leads off the edge of the map" }
 }
 
 fn place_on_map(anchor: Anchor, filled: Form) -> Place {
@@ -177,8 +174,6 @@ fn place_on_map(anchor: Anchor, filled: Form) -> Place {
 }
 
 fn anchor_at(spot: Spot, filled: Form) -> Anchor {
-  location = filled.location()
-  latitude = OffPole.of(location.latitude)
+  Anchor.of(place_of(spot), filled.location())
     else fail Mistake { field: :latitude, message: "can't put the anchor on a pole" }
-  Anchor { east: spot.east, north: spot.north, latitude, longitude: location.longitude }
 }

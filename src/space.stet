@@ -27,11 +27,38 @@ pub Spot is Json {
   height as "height_cm"
 }
 
+// A spot without its height, such as where the cursor is.
+pub data Place { east: Coordinate, north: Coordinate }
+
+pub fn place_of(spot: Spot) -> Place { Place { east: spot.east, north: spot.north } }
+
+pub fn Place.at_height(self, height: Height) -> Spot { Spot { east: @east, north: @north, height } }
+
+pub fn Place.toward(self, other: Place, fraction: F64) -> Place {
+  Place {
+    east: @east + rounded(F64(other.east - @east) * fraction),
+    north: @north + rounded(F64(other.north - @north) * fraction),
+  }
+}
+
+// Returns the place that's this far away, or none if it's off the map. `bearing` is in radians.
+pub fn Place.along(self, bearing: F64, distance: F64) -> Place? {
+  Place {
+    east: try Coordinate.of(@east + rounded(distance * bearing.sin())),
+    north: try Coordinate.of(@north + rounded(distance * bearing.cos())),
+  }
+}
+
 // This is wide enough for the far side of a mountain in the opposite corner of the map.
 pub type Span = Int where -4 * map_reach <= it <= 4 * map_reach
 
 // A position relative to the eye. `up` is measured from the level plane through the eye.
 pub data Offset { east: Span, north: Span, up: Span = 0 }
+
+// The level way from here to `other`.
+pub fn Place.offset_to(self, other: Place) -> Offset {
+  Offset { east: other.east - @east, north: other.north - @north }
+}
 
 // Returns where `spot` is for a guest who stands on the ground at `stand`.
 pub fn seen_from(stand: Spot, spot: Spot) -> Offset {

@@ -6,13 +6,12 @@ import ./legend
 import ./measures { meters, rough_length }
 import ./panorama { Cause, Panorama }
 import ./signboard { Clash }
-import ./space { Offset }
+import ./space { place_of }
 import ./survey { Survey }
 
 // Where the cursor is from the viewpoint.
 pub fn cursor(app: App, view: Panorama) -> Text {
-  (place, stand) = (app.chart.cursor, view.viewpoint.spot)
-  offset = Offset { east: place.east - stand.east, north: place.north - stand.north }
+  offset = place_of(view.viewpoint.spot).offset_to(app.chart.cursor)
   if not offset.has_bearing() { return "at viewpoint" }
   "{rough_length(offset.distance())} at {measures.bearing(offset)}"
 }

@@ -1,6 +1,6 @@
-import ./chart
 import ./driver { Driver, after, back_tab }
 import ./sample
+import ./space { place_of }
 
 test "the skyline is redrawn from each viewpoint" {
   terrace = after("").screen
@@ -38,7 +38,7 @@ test "a screen of any size can be drawn" (columns: u8, rows: u8) {
 
 test "the map opens with every peak on it" {
   app = after("").app
-  expect app.map.peaks.all(peak => app.chart.shows(chart.place_of(peak.spot)))
+  expect app.map.peaks.all(peak => app.chart.shows(place_of(peak.spot)))
   expect after("").screen.count("▲") == 8 and after("").screen.count("@") == 1
 }
 
