@@ -70,8 +70,9 @@ fn Chart.stepped(self, from: Place, right: Int, up: Int) -> Place {
   }
 }
 
-pub fn Chart.zoom_out(edit self, steps: Int) {
-  @zoom = (@zoom + steps).clamp(0, cell_widths.size - 1)
+// Zooms in, or out if `steps` is negative.
+pub fn Chart.zoom_by(edit self, steps: Int) {
+  @zoom = (@zoom - steps).clamp(0, cell_widths.size - 1)
   @center = @cursor
 }
 

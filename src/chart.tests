@@ -6,7 +6,7 @@ test "the cursor is always on the screen" (start: Place, moves: List<Move>) {
   for move in moves {
     match move {
       :step(right, up) => chart.step(right, up)
-      :zoom(steps) => chart.zoom_out(steps)
+      :zoom(steps) => chart.zoom_by(steps)
       :go_to(place) => chart.go_to(place)
       :fit(place) => chart.fit([place])
       :resize(columns, rows) => chart.resize(Int(columns) + 1, Int(rows) + 1)

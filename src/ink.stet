@@ -82,7 +82,7 @@ fn clash(a: Leader, b: Leader, gap: Size) -> Bool {
     or passes(b, a_dot, dot_reach + line_reach + quarters)
     or a.any(bend => passes(b, bend, 2 * line_reach + quarters))
     or b.any(bend => passes(a, bend, 2 * line_reach + quarters))
-    or cross(a, b)
+    or leaders_cross(a, b)
 }
 
 fn passes(leader: Leader, point: Point, quarters: Size) -> Bool {
@@ -107,7 +107,7 @@ fn is_near(point: Point, a: Point, b: Point, quarters: Size) -> Bool {
   16 * aside(a, b, point) * aside(a, b, point) <= limit * ahead(a, b, b)
 }
 
-fn cross(a: Leader, b: Leader) -> Bool {
+fn leaders_cross(a: Leader, b: Leader) -> Bool {
   for i in 1..a.size {
     for j in 1..b.size {
       if separates(a[i - 1], a[i], b[j - 1], b[j]) and separates(b[j - 1], b[j], a[i - 1], a[i]) {

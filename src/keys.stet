@@ -1,4 +1,5 @@
-// What each key does.
+// What each key does while no dialog is open. dialogs.stet has the keys that work in one.
+import extra/term_ui as ui
 import extra/tui { Key }
 import ./app { App }
 import ./drawing
@@ -29,8 +30,17 @@ pub const help = """
   ▲ peak   @ you   o other viewpoint   × line of sight is cut
   """
 
+pub fn listen(edit app: App) {
+  ui.on_event(
+    event => event is :key(key, mods)
+      and mods is :plain | :shift
+      and press(edit app, key, mods.has_shift)
+  )
+  if app.mode is :browsing and ui.is_pressed(:char('q')) { ui.quit() }
+}
+
 // Returns false if the key means nothing now.
-pub fn press(edit app: App, key: Key, has_shift: Bool) -> Bool {
+fn press(edit app: App, key: Key, has_shift: Bool) -> Bool {
   app.notice.clear()
   app.clash = none
   match app.mode {
@@ -120,8 +130,8 @@ fn steer(edit app: App, key: Key, has_shift: Bool) -> Bool {
     :down | :char('j') => app.move_cursor(0, -stride)
     :char(letter) if letter is 'H' | 'J' | 'K' | 'L' =>
       return steer(edit app, :char(letter.lower_ascii()), true)
-    :char('+' | '=') => app.chart.zoom_out(-1)
-    :char('-') => app.chart.zoom_out(1)
+    :char('+' | '=') => app.chart.zoom_by(1)
+    :char('-') => app.chart.zoom_by(-1)
     :char('f') => app.show_whole_map()
     :char('?') => app.shows_help = true
     :char('z') => app.next_layout()

@@ -98,7 +98,7 @@ pub fn answer(edit app: App, question: Question) {
       app.select(:peak(app.map.peaks.size - 1))
     }
     :new_viewpoint => {
-      app.change([:add_viewpoint(revised(app.viewpoint(), filled))])
+      app.change([:add_viewpoint(viewpoint_from(filled, app.viewpoint()))])
       app.standing = app.map.viewpoints.size - 1
       app.select(:viewpoint(app.standing))
     }
@@ -150,15 +150,15 @@ fn revisions(app: App, item: Item, filled: Form) -> List<survey.Change> {
   ground = app.viewpoint().spot.height
   match item {
     :peak(index) => [:rename_peak(index, filled.names()), :move_peak(index, filled.spot(ground))]
-    :viewpoint(index) => [:set_viewpoint(index, revised(app.map.viewpoints[index], filled))]
+    :viewpoint(index) => [:set_viewpoint(index, viewpoint_from(filled, app.map.viewpoints[index]))]
     :corner(line, point) => [:move_corner(app.map.lines[line].points[point], filled.spot(ground))]
     :line(index) => [:rename_line(index, filled.name(:plain_name))]
   }
 }
 
-fn revised(viewpoint: Viewpoint, filled: Form) -> Viewpoint {
-  ground = viewpoint.spot.height
-  Viewpoint { ..viewpoint, name: filled.name(:plain_name), spot: filled.spot(ground) }
+// The new or edited viewpoint keeps the arc of `base`, and a + is measured from its ground.
+fn viewpoint_from(filled: Form, base: Viewpoint) -> Viewpoint {
+  Viewpoint { ..base, name: filled.name(:plain_name), spot: filled.spot(base.spot.height) }
 }
 
 fn destination(from: Spot, filled: Form) -> Place {

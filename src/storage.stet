@@ -64,7 +64,7 @@ pub fn to_json(map: Survey) -> Text { json.pretty(json.encode(map)) + "\n" }
 
 fn from_json(bytes: [u8]) -> Survey {
   json.decode_saved<Survey>(bytes) catch e {
-    if find_twins(bytes) is some(twins) { fail twins }
+    if read_twin_names(bytes) is some(twins) { fail twins }
     fail e
   }
 }
@@ -83,7 +83,7 @@ data JustPeaks { peaks: List<Peak> }
 
 JustPeaks is Json
 
-fn find_twins(bytes: [u8]) -> Twins? {
+fn read_twin_names(bytes: [u8]) -> Twins? {
   peaks = try json.try_decode<JustPeaks>(try bytes.utf8())?.peaks
   (first, second) = try survey.find_twins(peaks)
   Twins { first: peaks[first].names.visitor, second: peaks[second].names.visitor }

@@ -5,9 +5,9 @@ import ./app { App }
 import ./dialogs
 import ./keys
 import ./legend
+import ./map_panel
 import ./measures
 import ./panorama { Panorama }
-import ./plan
 import ./skyline
 import ./status
 import ./survey { Survey }
@@ -15,12 +15,7 @@ import ./survey { Survey }
 pub const options = ui.Options { uses_mouse: false, uses_alt: true }
 
 pub fn show(edit app: App) {
-  ui.on_event(
-    event => event is :key(key, mods)
-      and mods is :plain | :shift
-      and keys.press(edit app, key, mods.has_shift)
-  )
-  if app.mode is :browsing and ui.is_pressed(:char('q')) { ui.quit() }
+  keys.listen(edit app)
 
   map = app.preview()
   view = app.panorama()
@@ -55,7 +50,7 @@ fn map_and_legend(edit app: App, map: Survey, view: Panorama) {
       width: :fill,
       () => ui.with_size((columns, rows) => {
         app.resize_map(columns, rows)
-        ui.canvas((edit frame) => plan.draw(edit frame, app, map, view))
+        ui.canvas((edit frame) => map_panel.draw(edit frame, app, map, view))
 
         // This lies on the panel's bottom border, so it takes no room from the map.
         if status.location(app) is some(location) {
