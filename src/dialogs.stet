@@ -3,7 +3,8 @@ import extra/term_ui as ui
 import extra/tui { Style }
 import ./app { App }
 import ./exporting { Export }
-import ./form { Form, Mistake, NoName }
+import ./fields { Field, Mistake, NoName }
+import ./form { Form }
 import ./keys
 import ./questions
 import ./survey { Refusal }
@@ -82,7 +83,7 @@ fn submit(edit app: App, question: questions.Question) {
         "{mistake.field.label} {mistake.message}."
       }
       NoName(_) => {
-        ui.focus(form.Field.local_name.name)
+        ui.focus(Field.local.name)
         "A peak needs a name. Fill in either one, or both."
       }
       Refusal(refusal) => refusal.message

@@ -3,12 +3,14 @@ import unicode
 import ./compass
 import ./space { Offset, kilometer, meter }
 
-// Its units are centimeters.
-type Meters = Decimal(2)
+type Hundredths = Decimal(2)
 
-pub fn meters(length: Int) -> Text {
-  Meters.units(length).text().with_commas().without_trailing_zeros()
+pub fn write_hundredths(number: Int) -> Text {
+  Hundredths.units(number).text().with_commas().without_trailing_zeros()
 }
+
+// `length` is in centimeters.
+pub fn meters(length: Int) -> Text { write_hundredths(length) }
 
 pub fn with_ascii_digits(typed: Str) -> Text {
   var text = ""
@@ -28,7 +30,7 @@ pub fn read_hundredths(typed: Str) -> Int? {
   text = with_ascii_digits(typed.trim_prefix("+"))
   plain = text.replace(",", "")
   if plain != text and plain.with_commas() != text { return none }
-  Meters.read(plain)?.units
+  Hundredths.read(plain)?.units
 }
 
 pub fn rough_length(length: F64) -> Text {

@@ -1,17 +1,11 @@
-// Reads a list of peaks from CSV. Each row is checked as if it had been typed into a form.
+// Reads a list of peaks from CSV. Its values follow the rules in fields.stet, as typed ones do.
 import csv
 import unicode
-import ./form { Field, Form, Mistake, NoName }
+import ./fields { Field, Mistake, NoName, Values }
 import ./globe { Anchor }
 import ./survey { Peak }
 
-table Column | field: Field {
-  local      | :local_name
-  visitor    | :visitor_name
-  latitude   | :latitude
-  longitude  | :longitude
-  height     | :height
-}
+const columns: List<Field> = [:local, :visitor, :latitude, :longitude, :height]
 
 // `number` is the one that a spreadsheet shows.
 pub data Row { number: Size, peak: Peak }
@@ -24,14 +18,13 @@ pub data BadList { reason: Text }
 pub fn read(text: Str, anchor: Anchor) -> PeakList {
   sheet = filled_rows(text)
   (_, header) = sheet.first() else fail BadList { reason: "the file is empty" }
-  positions = Column.all.map(column => position_of(column, header))
+  positions = columns.map(column => (column, position_of(column, header)))
 
   var list = PeakList {}
   for (number, cells) in sheet[1..] {
-    values =
-      Column.all.map(column => copy column.field.trim(cells.get(positions[Int(column)]) else ""))
+    values = Values { entries: positions.map(((column, i)) => (column, copy cells.get(i) else "")) }
     extra = cells[min(header.size, cells.size)..]
-    if are_empty(values) and are_empty(extra) { continue }
+    if values.are_empty() and have_only_spaces(extra) { continue }
 
     // An extra cell, even a blank one, may be the only sign that 8,167 was split into 8 and 167.
     if not extra.is_empty() {
@@ -48,9 +41,11 @@ pub fn read(text: Str, anchor: Anchor) -> PeakList {
   list
 }
 
-fn are_empty(cells: [Text]) -> Bool { cells.all(cell => cell.is_empty()) }
+fn have_only_spaces(cells: [Text]) -> Bool {
+  cells.all(cell => cell.chars.all(char => char.is_space()))
+}
 
-// Returns the number and the trimmed cells of each row that isn't empty.
+// Returns the number and the cells of each row that isn't empty.
 fn filled_rows(text: Str) -> List<(Size, List<Text>)> {
   // A list that's written by hand has bare quotes in its seconds, and spaces after its commas.
   leniency = csv.Leniency { quotes: :allow_bare, trim_around_quotes: true }
@@ -64,13 +59,13 @@ fn filled_rows(text: Str) -> List<(Size, List<Text>)> {
     }
 
     if not has_row { return rows }
-    cells = reader.row.map(cell => copy unicode.trim(cell))
-    if not are_empty(cells) { rows.push((number, cells)) }
+    cells = reader.row.map(cell => copy cell)
+    if not have_only_spaces(cells) { rows.push((number, cells)) }
   }
 }
 
-fn position_of(column: Column, header: [Text]) -> Size {
-  titles = header.map(title => title.lower_ascii())
+fn position_of(column: Field, header: [Text]) -> Size {
+  titles = header.map(title => unicode.trim(title).lower_ascii())
   position = titles.find_where(title => title == column.name)
     else fail BadList { reason: "the first row has no {column.name} column" }
   if titles.count(title => title == column.name) > 1 {
@@ -80,14 +75,9 @@ fn position_of(column: Column, header: [Text]) -> Size {
   position
 }
 
-// `values` has one for each Column. This returns none if the peak is off the map.
-fn read_peak(number: Size, values: [Text], anchor: Anchor) -> Peak? {
-  filled = Form {
-    title: "",
-    entries: Column.all.map(column => (column.field, values[Int(column)])),
-  }
-
-  (names, location, height) = (filled.names(), filled.location(), filled.height(0)) catch e {
+// Returns none if the peak is off the map.
+fn read_peak(number: Size, values: Values, anchor: Anchor) -> Peak? {
+  (names, location, height) = (values.names(), values.location(), values.height(0)) catch e {
     fail BadList {
       reason: match e {
         NoName(_) => "row {number} has no name"
@@ -101,10 +91,8 @@ fn read_peak(number: Size, values: [Text], anchor: Anchor) -> Peak? {
 }
 
 // The value is shortened, so that a long one can't push the reason off the screen.
-fn describe(mistake: Mistake, values: [Text]) -> Text {
-  column = Column.all.first_where(each => each.field == mistake.field)
-    else panic("a row's fields are its columns")
-  value = values[Int(column)]
-  shown = if value.size > 60 { value.first_bytes(60) + "…" } else { value }
-  "the {column.name} \"{shown}\" {mistake.message}"
+fn describe(mistake: Mistake, values: Values) -> Text {
+  value = values.trimmed(mistake.field)
+  shown = if value.size > 60 { value.first_bytes(60) + "…" } else { copy value }
+  "the {mistake.field.name} \"{shown}\" {mistake.message}"
 }

@@ -47,7 +47,7 @@ test "a row that's off the map is counted, but still has to be good" {
 test "each column has to be named once" {
   expect on_sample(header) == PeakList {}
     and refusal(each("", "\u{feff},\n")) == "the file is empty"
-  name = each(Column.all).name
+  name = each("local", "visitor", "latitude", "longitude", "height")
   expect refusal(header.replace(name, "other")) == "the first row has no {name} column"
   expect refusal("{name.upper_ascii()},{header}") == "the first row has more than one {name} column"
 }

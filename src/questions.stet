@@ -2,7 +2,8 @@
 import ./app { App, Item }
 import ./drawing
 import ./exporting { Export }
-import ./form { Form, Mistake, name_entries, spot_entries }
+import ./fields { Field, Mistake, Values }
+import ./form { Form, name_entries, spot_entries }
 import ./globe { Anchor }
 import ./space { Place, Spot, place_of }
 import ./survey { Peak, Viewpoint }
@@ -28,10 +29,7 @@ pub fn ask(edit app: App, purpose: Purpose) {
 fn form_for(app: App, purpose: Purpose) -> Form {
   here = spot_entries(app.chart.cursor, none)
   match purpose {
-    :new_peak => Form {
-      title: "New peak",
-      entries: [(:local_name, ""), (:visitor_name, "")] + here,
-    }
+    :new_peak => Form { title: "New peak", entries: [(:local, ""), (:visitor, "")] + here }
     :new_viewpoint => Form { title: "New viewpoint", entries: [(:plain_name, "")] + here }
     :new_point => {
       // A roof is often level, and a ridge hardly ever is.
@@ -75,14 +73,14 @@ fn form_for(app: App, purpose: Purpose) -> Form {
   }
 }
 
-fn with_spot(title: Str, names: List<(form.Field, Text)>, spot: Spot) -> Form {
+fn with_spot(title: Str, names: List<(Field, Text)>, spot: Spot) -> Form {
   Form { title, entries: names + spot_entries(place_of(spot), spot.height) }
 }
 
 // Nothing on a new map looks right until the terrace has its real height.
 pub fn ask_for_first_viewpoint(edit app: App) {
   terrace = app.viewpoint()
-  entries = [(form.Field.plain_name, terrace.name)] + spot_entries(place_of(terrace.spot), none)
+  entries = [(Field.plain_name, terrace.name)] + spot_entries(place_of(terrace.spot), none)
   app.question = Question {
     purpose: :revise(:viewpoint(0)),
     form: Form { title: "Where do guests stand?", entries },
@@ -91,36 +89,36 @@ pub fn ask_for_first_viewpoint(edit app: App) {
 
 // Closes the question, unless the answer has a mistake or is refused.
 pub fn answer(edit app: App, question: Question) {
-  (filled, ground) = (question.form, app.viewpoint().spot.height)
+  (values, ground) = (question.form.values(), app.viewpoint().spot.height)
   match question.purpose {
     :new_peak => {
-      app.change([:add_peak(Peak { names: filled.names(), spot: filled.spot(ground) })])
+      app.change([:add_peak(Peak { names: values.names(), spot: values.spot(ground) })])
       app.select(:peak(app.map.peaks.size - 1))
     }
     :new_viewpoint => {
-      app.change([:add_viewpoint(viewpoint_from(filled, app.viewpoint()))])
+      app.change([:add_viewpoint(viewpoint_from(values, app.viewpoint()))])
       app.standing = app.map.viewpoints.size - 1
       app.select(:viewpoint(app.standing))
     }
     :new_point => {
-      spot = filled.spot(ground)
+      spot = values.spot(ground)
       app.put_cursor(place_of(spot))
       drawing.add_point(edit app, spot)
     }
-    :new_line => drawing.finish(edit app, filled.name(:plain_name))
+    :new_line => drawing.finish(edit app, values.name(:plain_name))
     :revise(item) => {
-      app.change(revisions(app, item, filled))
+      app.change(revisions(app, item, values))
       app.select(item)
     }
-    :export => request_export(edit app, filled)
+    :export => request_export(edit app, values)
     :import_list => {
-      app.file_to_import = filled.name(:file)
+      app.file_to_import = values.name(:file)
       return  // The form stays open until the file has been accepted.
     }
-    :go_to => app.put_cursor(destination(app.viewpoint().spot, filled))
-    :go_to_location => app.put_cursor(place_on_map(app.anchor(), filled))
+    :go_to => app.put_cursor(destination(app.viewpoint().spot, values))
+    :go_to_location => app.put_cursor(place_on_map(app.anchor(), values))
     :set_anchor => {
-      app.change([:set_anchor(anchor_at(app.viewpoint().spot, filled))])
+      app.change([:set_anchor(anchor_at(app.viewpoint().spot, values))])
       app.say("The map is anchored at {app.viewpoint().name}.")
     }
   }
@@ -128,7 +126,7 @@ pub fn answer(edit app: App, question: Question) {
   app.question = none
 }
 
-fn request_export(edit app: App, filled: Form) {
+fn request_export(edit app: App, values: Values) {
   claim if fails { app.map == old app.map and app.export == old app.export }
 
   // **Leaving the roofs out never changes the map.** Only a new title does.
@@ -138,42 +136,40 @@ fn request_export(edit app: App, filled: Form) {
   }
 
   export = Export {
-    stem: filled.name(:file).trim_suffix(".svg"),
-    shows_roofs: filled.is_yes(:roofs),
+    stem: values.name(:file).trim_suffix(".svg"),
+    shows_roofs: values.is_yes(:roofs),
   }
 
-  app.change([:set_title(filled.name(:title))])
+  app.change([:set_title(values.name(:title))])
   app.export = export
 }
 
-fn revisions(app: App, item: Item, filled: Form) -> List<survey.Change> {
+fn revisions(app: App, item: Item, values: Values) -> List<survey.Change> {
   ground = app.viewpoint().spot.height
   match item {
-    :peak(index) => [:rename_peak(index, filled.names()), :move_peak(index, filled.spot(ground))]
-    :viewpoint(index) => [:set_viewpoint(index, viewpoint_from(filled, app.map.viewpoints[index]))]
-    :corner(line, point) => [:move_corner(app.map.lines[line].points[point], filled.spot(ground))]
-    :line(index) => [:rename_line(index, filled.name(:plain_name))]
+    :peak(index) => [:rename_peak(index, values.names()), :move_peak(index, values.spot(ground))]
+    :viewpoint(index) => [:set_viewpoint(index, viewpoint_from(values, app.map.viewpoints[index]))]
+    :corner(line, point) => [:move_corner(app.map.lines[line].points[point], values.spot(ground))]
+    :line(index) => [:rename_line(index, values.name(:plain_name))]
   }
 }
 
 // The new or edited viewpoint keeps the arc of `base`, and a + is measured from its ground.
-fn viewpoint_from(filled: Form, base: Viewpoint) -> Viewpoint {
-  Viewpoint { ..base, name: filled.name(:plain_name), spot: filled.spot(base.spot.height) }
+fn viewpoint_from(values: Values, base: Viewpoint) -> Viewpoint {
+  Viewpoint { ..base, name: values.name(:plain_name), spot: values.spot(base.spot.height) }
 }
 
-fn destination(from: Spot, filled: Form) -> Place {
-  angle = (F64(filled.number(:bearing, 0, 360 * 100)) / 100.0).to_radians()
-  distance = F64(filled.number(:distance, 0, 3 * space.map_reach))
-  place_of(from).along(angle, distance)
+fn destination(from: Spot, values: Values) -> Place {
+  place_of(from).along(values.bearing().to_radians(), F64(values.distance()))
     else fail Mistake { field: :distance, message: "leads off the edge of the map" }
 }
 
-fn place_on_map(anchor: Anchor, filled: Form) -> Place {
-  anchor.place(filled.location())
+fn place_on_map(anchor: Anchor, values: Values) -> Place {
+  anchor.place(values.location())
     else fail Mistake { field: :latitude, message: "and longitude are off the map" }
 }
 
-fn anchor_at(spot: Spot, filled: Form) -> Anchor {
-  Anchor.of(place_of(spot), filled.location())
+fn anchor_at(spot: Spot, values: Values) -> Anchor {
+  Anchor.of(place_of(spot), values.location())
     else fail Mistake { field: :latitude, message: "can't put the anchor on a pole" }
 }

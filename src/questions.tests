@@ -100,8 +100,7 @@ test "editing can take away either name, but not both" {
 
 test "correcting a single name leaves one name" {
   var owner = after("g0\r30000\rp\rLotse\r6500\re")
-  expect owner.app.question?.form.entries.first_items(2)
-    == [(:local_name, "Lotse"), (:visitor_name, "")]
+  expect owner.app.question?.form.entries.first_items(2) == [(:local, "Lotse"), (:visitor, "")]
   owner.press("{clear_field}Lhotse\r\r")
 
   for map in [owner.app.map, json.decode_saved<Survey>(storage.to_json(owner.app.map))] {
