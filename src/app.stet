@@ -4,6 +4,7 @@ import ./compass { Arc }
 import ./drawing { Sketch }
 import ./exporting { Export }
 import ./globe { Anchor }
+import ./jobs { Job }
 import ./moving { Load }
 import ./panorama { Panorama }
 import ./questions { Question }
@@ -17,6 +18,9 @@ pub type Item = viewpoint(Size) | peak(Size) | corner(line: Size, point: Size) |
 pub type Mode = browsing | drawing(Sketch) | carrying(Load)
 pub type Layout = both | skyline | map
 
+// A message that's shown until the next key. It has a clash if it tells of a crowded board.
+pub data Notice { text: Text = "", clash: Clash? = none }
+
 pub data App {
   map: Survey,
   // Earlier maps for undo, and later ones for redo. The nearest is last.
@@ -29,13 +33,11 @@ pub data App {
   mode: Mode = :browsing,
   layout: Layout = :both,
   question: Question? = none,
-  export: Export? = none,
-  file_to_import: Text? = none,
+  job: Job? = none,
+  // Its file is already there, so the user is being asked whether to replace that.
+  export_to_confirm: Export? = none,
   shows_help: Bool = false,
-  // This is shown until the next key.
-  notice: Text = "",
-  // So is this, if the board that was just exported is crowded.
-  clash: Clash? = none,
+  notice: Notice = Notice {},
   // Why the map isn't saved. It's shown for as long as that lasts.
   save_problem: Text? = none,
 }
@@ -229,7 +231,7 @@ fn App.look(edit self, arc: Arc) {
   _ = @attempt(:set_viewpoint(@standing, Viewpoint { ..@viewpoint(), arc }))
 }
 
-pub fn App.say(edit self, notice: Str) { @notice = notice }
+pub fn App.say(edit self, text: Str) { @notice = Notice { text } }
 
 // Selects the next peak to the right, or to the left if `step` is -1.
 pub fn App.step_through_peaks(edit self, step: Int) {

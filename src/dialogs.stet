@@ -12,7 +12,7 @@ import ./survey { Refusal }
 pub fn show(edit app: App) {
   show_question(edit app)
   if app.shows_help { show_help(edit app) }
-  if app.export is some(export) and export.stage is :waiting { confirm_export(edit app, export) }
+  if app.export_to_confirm is some(export) { confirm_export(edit app, export) }
 }
 
 fn show_help(edit app: App) {
@@ -28,10 +28,14 @@ fn confirm_export(edit app: App, export: Export) {
   ui.dialog("replace", "That file is already there", () => {
     ui.text("Replace {export.stem}.svg?")
     if ui.is_pressed(:char('y'), help: "replace") {
-      app.export = Export { ..export, stage: :confirmed }
+      app.export_to_confirm = none
+      app.job = :export(Export { ..export, may_replace: true })
     }
 
-    if ui.is_pressed(:char('n'), help: "keep") or ui.is_pressed(:escape) { app.export = none }
+    if ui.is_pressed(:char('n'), help: "keep") or ui.is_pressed(:escape) {
+      app.export_to_confirm = none
+    }
+
     ui.key_help()
   })
 }
@@ -89,6 +93,6 @@ fn submit(edit app: App, question: questions.Question) {
       Refusal(refusal) => refusal.message
     }
 
-    app.question = questions.Question { ..question, form: Form { ..question.form, problem } }
+    questions.refuse(edit app, problem)
   }
 }

@@ -2,6 +2,7 @@
 import extra/term_ui as ui
 import ./alt_escape
 import ./app { App, Item }
+import ./jobs
 import ./sample
 import ./survey { Survey }
 import ./view
@@ -41,6 +42,14 @@ pub fn Driver.press(edit self, keys: Str) {
   @session.send_keys(input, uses_alt: view.options.uses_alt)
   @screen =
     @session.render((edit provider) => with ui.View = edit provider { view.show(edit @app) }).text()
+}
+
+// Presses the keys, and then does the job that they ask for, as main does. The test needs a fake
+// disk. The map's file is taken to be map.svg, so that an export can aim at it.
+pub fn Driver.submit(edit self, keys: Str) {
+  @press(keys)
+  jobs.carry_out(edit @app, "map.svg")
+  @press("")
 }
 
 // Starts from the sample map.

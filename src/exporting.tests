@@ -9,15 +9,9 @@ import ./svg_reader { all_but_land, color_at_foot, far_hill, has_roof_color, hil
 
 with Fs, Disk, FileInfo, FileControl = FakeDisk.new()
 
-fn Driver.export(edit self, keys: Str) {
-  @press(keys)
-  carry_out(edit @app, "map.svg")
-  @press("")
-}
-
 test "the board has the chosen title, and the current viewpoint's summits" {
   var owner = after("v")
-  owner.export("x{clear_field}Sunny Lodge\r")
+  owner.submit("x{clear_field}Sunny Lodge\r")
   expect owner.screen.contains("Wrote board-hill.svg, with 8 summits.")
   expect io.read_text("board-hill.svg").contains(">Sunny Lodge<")
 }
@@ -25,41 +19,41 @@ test "the board has the chosen title, and the current viewpoint's summits" {
 test "a file is replaced only after y" {
   io.save("board-terrace.svg", "hand-finished")
   var owner = after("")
-  owner.export("x\r")
+  owner.submit("x\r")
   expect owner.screen.contains("Replace board-terrace.svg?")
   answer = each("y", "n", "\r")
-  owner.export(answer)
+  owner.submit(answer)
   expect (io.read_text("board-terrace.svg") == "hand-finished") == (answer != "y")
 }
 
 test "the suggested file is named after the viewpoint, and a typed name needs no .svg" {
   var owner = after("nUpper Deck/East\r+3\rx")
   expect owner.screen.contains("board-upper-deck-east.svg")
-  owner.export("\t{clear_field}sunrise\r")
+  owner.submit("\t{clear_field}sunrise\r")
   expect owner.screen.contains("Wrote sunrise.svg, with 7 summits.")
-  owner.export("x\t{clear_field}sunrise.svg\r")
+  owner.submit("x\t{clear_field}sunrise.svg\r")
   expect owner.screen.contains("Replace sunrise.svg?") and io.list_names(".") == ["sunrise.svg"]
 }
 
 test "an export can't replace the map, or leave the folder" {
   io.save("map.svg", "the map")
   var owner = after("")
-  owner.export("x\t{clear_field}{each("map", "map.svg", "../board")}\r")
+  owner.submit("x\t{clear_field}{each("map", "map.svg", "../board")}\r")
   expect owner.screen.contains("Not exported") and io.read_text("map.svg") == "the map"
 }
 
 test "keys don't reach the map while it asks about replacing a file" {
   io.save("board-terrace.svg", "hand-finished")
   var owner = after("\t\t")
-  owner.export("x\r")
-  owner.export("dvw}")
-  owner.export("y")
+  owner.submit("x\r")
+  owner.submit("dvw}")
+  owner.submit("y")
   expect io.read_text("board-terrace.svg") == board_of(sample.ghorepani())
 }
 
 test "an export can't take the file that a new map will be saved in" {
   var owner = after("")
-  owner.export("x\t{clear_field}map\r")
+  owner.submit("x\t{clear_field}map\r")
   expect not io.exists("map.svg") and owner.screen.contains("the map's own file")
 }
 
@@ -72,7 +66,7 @@ fn Driver.message(self) -> List<Text> {
 
 test "a clear board gets no warning" {
   var owner = after("")
-  owner.export("x\r")
+  owner.submit("x\r")
   expect owner.message() == ["Wrote board-terrace.svg, with 6 summits."]
 }
 
@@ -84,7 +78,7 @@ test "three summits due north get no warning" {
   ]
 
   var owner = Driver.new(survey_of(peaks, terrace: 2870))
-  owner.export("x\r")
+  owner.submit("x\r")
   expect owner.message() == ["Wrote board-terrace.svg, with 3 summits."]
 }
 
@@ -103,8 +97,8 @@ test "a crowded board is written, with a warning that names a pair until the nex
   is_replacing = each(false, true)
   if is_replacing { io.save("board-terrace.svg", "hand-finished") }
   var owner = Driver.new(overlapping(("Near", "Near"), ("Tadha", "Far")), (80, 24))
-  owner.export("x\r")
-  if is_replacing { owner.export("y") }
+  owner.submit("x\r")
+  if is_replacing { owner.submit("y") }
 
   expect owner.message()
     == ["Wrote board-terrace.svg, with 3 summits.", "It's crowded at Near and Far / Tadha."]
@@ -117,7 +111,7 @@ test "long names are shortened to fit, and the warning stays" {
   (near, far) = ("Near".repeat(each(1, 12)), "Far".repeat(each(1, 12)))
   columns = each(80, 200)
   var owner = Driver.new(overlapping(("Najik", near), (far, far)), (columns, 24))
-  owner.export("x\t{clear_field}{"board".repeat(each(1, 30))}\r")
+  owner.submit("x\t{clear_field}{"board".repeat(each(1, 30))}\r")
   warning = copy owner.message().last() else panic("there's a message")
   expect warning.starts_with("It's crowded at Near") and warning.contains(" / Najik and Far")
   expect warning.ends_with(".")
@@ -135,7 +129,7 @@ fn with_roofs(answer: Str) -> Text { "x\t\t{clear_field}{answer}\r" }
 
 // Returns the board and removes its file, so that the next export isn't asked about.
 fn Driver.take_board(edit self, roofs: Str) -> Text {
-  @export(with_roofs(roofs))
+  @submit(with_roofs(roofs))
   source = io.read_text("board-terrace.svg")
   io.remove("board-terrace.svg")
   source
@@ -146,7 +140,7 @@ test "Roofs starts at yes, and Enter writes the usual board" {
   owner.press("x")
   rows = ["Export the signboard", "board-terrace.svg", "Roofs         yes ", "Esc cancel"]
   expect rows.all(row => owner.screen.contains(row))
-  owner.export("\r")
+  owner.submit("\r")
   expect owner.message() == ["Wrote board-terrace.svg, with 7 summits."]
 
   source = io.read_text("board-terrace.svg")
@@ -177,7 +171,7 @@ test "Roofs takes yes or no as a word or a letter, in any case, with spaces arou
 
 test "the choice of Roofs is for one export, and leaves the screen and undo as they were" {
   var owner = raised_sample()
-  owner.export(with_roofs("no"))
+  owner.submit(with_roofs("no"))
   owner.press("x")
   expect owner.screen.contains("Roofs         yes ")
   owner.press(escape)
@@ -190,11 +184,11 @@ test "y replaces a file with the board that was chosen" {
   var owner = raised_sample()
   usual = owner.take_board("yes")
   roofless = owner.take_board("no")
-  owner.export("x\r")
+  owner.submit("x\r")
   for (roofs, answer, board) in [("no", "n", usual), ("no", "y", roofless), ("yes", "y", usual)] {
-    owner.export(with_roofs(roofs))
+    owner.submit(with_roofs(roofs))
     expect owner.screen.contains("Replace board-terrace.svg?")
-    owner.export(answer)
+    owner.submit(answer)
     expect io.read_text("board-terrace.svg") == board
     expect owner.screen.contains("and no roofs.") == (board == roofless)
   }
@@ -203,10 +197,10 @@ test "y replaces a file with the board that was chosen" {
 test "Roofs refuses all but yes and no, with nothing written and the title unchanged" {
   var owner = raised_sample()
   typed = each("maybe", "", "  ", "ye", "nope", "n o")
-  owner.export("x{clear_field}Our View\t\t{clear_field}{typed}\r")
+  owner.submit("x{clear_field}Our View\t\t{clear_field}{typed}\r")
   rows = ["Export the signboard", "Our View", "type yes or no.", "Esc cancel"]
   expect rows.all(row => owner.screen.contains(row))
-  owner.export(escape)
+  owner.submit(escape)
   expect io.list_names(".").is_empty() and owner.app.map.title == "Ghorepani Mountain View"
 }
 

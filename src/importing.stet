@@ -6,27 +6,22 @@ import ./merging { Merge }
 import ./peak_list { BadList, PeakList }
 import ./survey
 
-// Does the import that the user has asked for, if there is one. A refusal leaves its form open.
-pub fn carry_out(edit app: App) {
+pub data NotImported { reason: Text }
+
+pub fn carry_out(edit app: App, file: Str) {
   // **The list's file is never changed.**
   claim never uses files except [files.read]
 
-  // **An import is whole or not at all.** If the map changes, one undo brings back the old one.
-  claim app.map == old app.map or (app.question is none and app.past.last()?.value == old app.map)
-
-  name = app.file_to_import.take() else return
-  put_on_map(edit app, peak_list.read(read_file(name), app.anchor())) catch e {
-    reason = match e {
-      io.Error(problem) => problem.unquoted()
-      BadList(bad) => "{bad.reason}."
-      survey.Refusal(refusal) => refusal.message
+  put_on_map(edit app, peak_list.read(read_file(file), app.anchor())) catch e {
+    fail NotImported {
+      reason: match e {
+        io.Error(problem) => problem.unquoted()
+        BadList(bad) => "{bad.reason}."
+        survey.Refusal(refusal) => refusal.message
+      },
     }
-
-    if edit app.question is some(question) { question.form.problem = "Not imported: {reason}" }
-    return
   }
 
-  app.question = none
   app.selected = none
   app.show_whole_map()
 }

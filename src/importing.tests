@@ -20,12 +20,6 @@ const atlas = "\u{feff}"
 
 fn owner_of(map: Survey) -> Driver { Driver.new(map, (80, 24)) }
 
-fn Driver.submit(edit self, keys: Str) {
-  @press(keys)
-  carry_out(edit @app)
-  @press("")
-}
-
 fn Driver.import_list(edit self, list: Str) {
   io.save("peaks.csv", list)
   @submit("ipeaks.csv\r")

@@ -1,7 +1,7 @@
 // What each key does while no dialog is open. dialogs.stet has the keys that work in one.
 import extra/term_ui as ui
 import extra/tui { Key }
-import ./app { App }
+import ./app { App, Notice }
 import ./drawing
 import ./moving
 import ./questions { ask }
@@ -41,8 +41,7 @@ pub fn listen(edit app: App) {
 
 // Returns false if the key means nothing now.
 fn press(edit app: App, key: Key, has_shift: Bool) -> Bool {
-  app.notice.clear()
-  app.clash = none
+  app.notice = Notice {}
   match app.mode {
     :browsing => edit_map(edit app, key) or look_around(edit app, key, has_shift)
     :carrying(load) => carry(edit app, load, key) or steer(edit app, key, has_shift)

@@ -49,7 +49,7 @@ test "Alt with any key changes nothing but the field that's being typed in" {
 
 test "Alt with a key doesn't say whether to replace a file" {
   var owner = after("")
-  owner.app.export = Export { stem: "board", shows_roofs: true, stage: :waiting }
+  owner.app.export_to_confirm = Export { stem: "board", shows_roofs: true }
   owner.press("")
   owner.expect_alt_to_do_no_more_than_edit()
 }

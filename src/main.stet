@@ -9,7 +9,7 @@ import extra/term_ui as ui
 import ./alt_escape
 import ./app { App }
 import ./exporting
-import ./importing
+import ./jobs
 import ./questions
 import ./sample
 import ./storage { MapFile }
@@ -66,8 +66,7 @@ fn run_on_screen(path: Path, edit state: State) -> u8 {
     with ScreenIo = alt_escape.Respelling {} {
       ui.run(edit state, view.options, (edit draft, edit provider) => with ui.View = edit provider {
         view.show(edit draft.app)
-        importing.carry_out(edit draft.app)
-        exporting.carry_out(edit draft.app, path)
+        jobs.carry_out(edit draft.app, path)
         autosave(path, edit draft)
       })
     }

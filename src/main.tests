@@ -147,7 +147,7 @@ test "an import is saved, and the keys typed right after it reach the map" {
 test "--empty doesn't clear a map that's already there" {
   io.save("lodge.json", storage.to_json(sample.ghorepani()))
   app = open("lodge.json", true).app
-  expect app.map == sample.ghorepani() and app.notice.contains("already has a map")
+  expect app.map == sample.ghorepani() and app.notice.text.contains("already has a map")
 }
 
 // Runs main, which has to exit with `code`, while something else happens at this time.

@@ -87,7 +87,8 @@ pub fn ask_for_first_viewpoint(edit app: App) {
   }
 }
 
-// Closes the question, unless the answer has a mistake or is refused.
+// Closes the question, unless the answer has a mistake or is refused. A form that asks for a job
+// stays open until that has been tried.
 pub fn answer(edit app: App, question: Question) {
   (values, ground) = (question.form.values(), app.viewpoint().spot.height)
   match question.purpose {
@@ -111,10 +112,7 @@ pub fn answer(edit app: App, question: Question) {
       app.select(item)
     }
     :export => request_export(edit app, values)
-    :import_list => {
-      app.file_to_import = values.name(:file)
-      return  // The form stays open until the file has been accepted.
-    }
+    :import_list => app.job = :import_list(values.name(:file))
     :go_to => app.put_cursor(destination(app.viewpoint().spot, values))
     :go_to_location => app.put_cursor(place_on_map(app.anchor(), values))
     :set_anchor => {
@@ -123,11 +121,16 @@ pub fn answer(edit app: App, question: Question) {
     }
   }
 
-  app.question = none
+  if app.job is none { app.question = none }
+}
+
+// Shows in the open form why its answer can't be accepted.
+pub fn refuse(edit app: App, problem: Str) {
+  if edit app.question is some(question) { question.form.problem = problem }
 }
 
 fn request_export(edit app: App, values: Values) {
-  claim if fails { app.map == old app.map and app.export == old app.export }
+  claim if fails { app.map == old app.map and app.job == old app.job }
 
   // **Leaving the roofs out never changes the map.** Only a new title does.
   claim app.map.lines == old app.map.lines
@@ -141,7 +144,7 @@ fn request_export(edit app: App, values: Values) {
   }
 
   app.change([:set_title(values.name(:title))])
-  app.export = export
+  app.job = :export(export)
 }
 
 fn revisions(app: App, item: Item, values: Values) -> List<survey.Change> {

@@ -18,7 +18,7 @@ pub fn show(edit app: App) {
   keys.listen(edit app)
 
   map = app.preview()
-  view = app.panorama()
+  view = Panorama.new(map, map.viewpoints[app.standing])
   heading(view)
   if app.layout is not :map {
     ui.canvas(
@@ -29,7 +29,7 @@ pub fn show(edit app: App) {
 
   if app.layout is not :skyline { map_and_legend(edit app, map, view) }
   status_lines(app, map, view)
-  if app.clash is some(clash) {
+  if app.notice.clash is some(clash) {
     ui.with_size(height: :fixed(1), (columns, _) => {
       ui.label(status.crowding(clash, columns), style: Style { color: :red, bold: true })
     })
@@ -73,8 +73,8 @@ fn status_lines(app: App, map: Survey, view: Panorama) {
   }
 
   ui.label(title, style: Style { bold: true })
-  if app.notice.is_empty() { return ui.label(detail) }
-  ui.text(app.notice, style: Style { color: :yellow, bold: true })
+  if app.notice.text.is_empty() { return ui.label(detail) }
+  ui.text(app.notice.text, style: Style { color: :yellow, bold: true })
 }
 
 fn heading(view: Panorama) {
