@@ -10,6 +10,7 @@ import ./svg_reader {
   all_but_land, attribute, captions, content, dots_of, elements, has_roof_color, number, points_of,
   sky, summit_groups,
 }
+import ./space
 
 test "the terrace's board names just what it sees, from west of north to east of it" {
   source = board_of(sample.ghorepani())
@@ -47,7 +48,7 @@ test "names run from left to right, and each one's leader ends on its own summit
 ) {
   map = scattered(seed, arc)
   view = view_of(map)
-  source = Board.new(map, view).svg
+  (source, picture) = (Board.new(map, view).svg, BoardLayout.new(map.title, view).picture)
   (left, width) = (number(sky(source), "x"), number(sky(source), "width"))
   groups = summit_groups(source)
   expect groups.size == view.labels.size and source.count("Mount") == view.labels.size
@@ -65,7 +66,7 @@ test "names run from left to right, and each one's leader ends on its own summit
     expect leader[0].0 == F64(x) and 0.0 < leader[0].1 - F64(number(texts[2], "y")) < 20.0
     expect leader.last() == (F64(dot_x), F64(dot_y))
     expect is_in_column(bearing_of(peak.spot), arc, dot_x - left, width)
-    expect (F64(dot_y) - Picture.new(view, width).y(elevation_of(peak.spot))).abs() < 1.0
+    expect (F64(dot_y) - picture.y(elevation_of(peak.spot))).abs() < 1.0
   }
 }
 
