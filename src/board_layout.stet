@@ -17,8 +17,8 @@ pub const subtitle_size = 26
 pub const name_size = 26
 pub const height_size = 19
 
-// How far below a label's top each of its lines stands. It ends just under the last, where its
-// leader starts.
+// How far below a label's top each of its lines stands. The label ends just under the last, where
+// its leader starts.
 pub const upper_name_baseline = name_size
 pub const lower_name_baseline = upper_name_baseline + name_size + 6
 pub const height_baseline = lower_name_baseline + height_size + 7

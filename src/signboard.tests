@@ -1,4 +1,5 @@
 import random
+import ./board_layout { margin, name_size }
 import ./compass { Arc }
 import ./helpers {
   add_line, add_named_peak, add_peak, at, bearing_of, board_of, elevation_of, is_in_column,
