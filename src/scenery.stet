@@ -2,7 +2,7 @@
 // it. It's in floating point, and has no say in which summits are labeled.
 import ./compass { Columns }
 import ./panorama { Cause, Panorama }
-import ./space { Offset, kilometer, meter }
+import ./space { Offset, Spot, kilometer, meter }
 import ./survey { Survey }
 
 const snow_line = 5300 * meter
@@ -29,6 +29,9 @@ pub fn Band.color(self) -> Rgb {
 // Where a strip's bearing crosses a crest.
 data Hit { cause: Cause, distance: F64, up: F64, falls_to_right: Bool }
 
+// The land under a crest shows between these two elevations.
+data Face { hit: Hit, bottom: F64, top: F64 }
+
 // Returns what shows at `fraction` of the way across the view, from the bottom up.
 pub fn strip(map: Survey, view: Panorama, fraction: F64, shows_roofs: Bool = true) -> List<Band> {
   claim if not shows_roofs {
@@ -39,27 +42,45 @@ pub fn strip(map: Survey, view: Panorama, fraction: F64, shows_roofs: Bool = tru
 
   arc = view.viewpoint.arc
   bearing = F64(arc.left()) + fraction * F64(arc.width)
-  var bands = List<Band>(), covered = -90.0
-  for hit in hits(view, bearing).sorted_by(hit => hit.distance) {
-    top = hit.up.atan2(hit.distance).to_degrees()
-    if top <= covered { continue }
+  var painted = hits(view, bearing)
+  if not shows_roofs { painted.retain(hit => not is_roof(map, hit.cause)) }
 
+  var bands = List<Band>()
+  for Face { hit, bottom, top } in uncovered(painted) {
     band = Band { cause: hit.cause, surface: surface(map, hit), is_sunny: hit.falls_to_right, top }
-    if band.surface is :roof and not shows_roofs { continue }
-
-    snow_up = space.above_eye(view.viewpoint.spot, snow_line, space.rounded(hit.distance.powi(2)))
-    snow_from = (F64(snow_up) + raggedness(bearing)).atan2(hit.distance).to_degrees()
-    if band.surface is not :rock or top <= snow_from {
-      bands.push(band)
+    if band.surface is :rock {
+      add_rock(edit bands, band, bottom, snow_elevation(view.viewpoint.spot, bearing, hit.distance))
     } else {
-      if snow_from > covered { bands.push(Band { ..band, top: snow_from }) }
-      bands.push(Band { ..band, surface: :snow })
+      bands.push(band)
     }
-
-    covered = top
   }
 
   bands
+}
+
+// Decides what covers what. A crest shows only where it rises above all that are nearer.
+fn uncovered(take crests: List<Hit>) -> List<Face> {
+  claim every face in result {
+    any hit in old crests { hit.cause == face.hit.cause }
+  }
+
+  crests.sort_by(hit => hit.distance)
+  var faces = List<Face>(), covered = -90.0
+  for hit in crests {
+    top = hit.up.atan2(hit.distance).to_degrees()
+    if top <= covered { continue }
+    faces.push(Face { hit, bottom: covered, top })
+    covered = top
+  }
+
+  faces
+}
+
+// The rock shows from `bottom` up, and whatever of it is above `snow_from` has snow.
+fn add_rock(edit bands: List<Band>, rock: Band, bottom: F64, snow_from: F64) {
+  if rock.top <= snow_from { return bands.push(rock) }
+  if snow_from > bottom { bands.push(Band { ..rock, top: snow_from }) }
+  bands.push(Band { ..rock, surface: :snow })
 }
 
 fn hits(view: Panorama, bearing: F64) -> List<Hit> {
@@ -90,17 +111,25 @@ fn mix(from: Int, to: Int, along: F64) -> F64 { F64(from) + along * (F64(to) - F
 
 // A range that reaches the snow is rock all along. Other land is hazier the farther it is.
 fn surface(map: Survey, hit: Hit) -> Surface {
-  if hit.cause is :line(i) and map.lines[i].kind is :roof { return :roof }
+  if is_roof(map, hit.cause) { return :roof }
   if reaches_snow(map, hit.cause) { return :rock }
   if hit.distance < F64(4 * kilometer) { return :forest }
   if hit.distance < F64(14 * kilometer) { :hill } else { :far_hill }
 }
+
+fn is_roof(map: Survey, cause: Cause) -> Bool { cause is :line(i) and map.lines[i].kind is :roof }
 
 fn reaches_snow(map: Survey, cause: Cause) -> Bool {
   match cause {
     :peak(i) => map.peaks[i].spot.height > snow_line
     :line(i) => map.lines[i].points.any(point => point.height > snow_line)
   }
+}
+
+// Where the snow starts on land at this bearing and distance, in degrees above level.
+fn snow_elevation(stand: Spot, bearing: F64, distance: F64) -> F64 {
+  up = space.above_eye(stand, snow_line, space.rounded(distance.powi(2)))
+  (F64(up) + raggedness(bearing)).atan2(distance).to_degrees()
 }
 
 // This keeps the snow line from looking ruled.
