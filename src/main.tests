@@ -5,7 +5,7 @@ import tasks
 import unix { FakeTerminal }
 import ./driver
 import ./helpers { header }
-import ./svg_reader { has_roof_color }
+import ./svg_reader { captions, has_roof_color }
 
 with Env = FakeEnv.new(),
   Fs, Disk, FileInfo, FileControl = FakeDisk.new(),
@@ -24,6 +24,26 @@ test "q quits, and the terminal is put back" {
   Stdin.after(2s, "q")
   expect main() == 0 and Terminal.mode is :normal
   expect Stdout.out.contains("Fishtail")
+}
+
+test "README.md's example leads from the sample to a signboard" {
+  run_as_written()
+  steps = [
+    "\tb",
+    "w]{driver.escape}",
+    "v",
+    "g0\r30000\r",
+    "pSeto Chuli\rWhite Peak\r6500\r",
+    "r\t \rWhite ridge\r",
+    "x\r",
+    "q",
+  ]
+  for i, keys in steps { Stdin.after(1s + 100ms * i, keys) }
+
+  expect main() == 0
+  labels = captions(io.read_text("board-hill.svg"))
+  expect labels.size == 9 and labels.has("Seto Chuli | White Peak | 6,500 m")
+  expect open("lodge.json", false).app.map.lines[7].name == "White ridge"
 }
 
 test "Ctrl-C isn't a success" {
